@@ -1,0 +1,96 @@
+// The arrows on a lattice, with running counts that each flip keeps up to date.
+import ./lattice { Axis, Lattice, Links, max_axes }
+
+pub type Magnet {
+  pub readonly lattice: Lattice,
+  pub readonly is_up: List<Bool>,
+  pub readonly up_count: Int,
+  pub readonly mismatched: [Int; max_axes],  // for each axis, the bonds whose arrows differ
+}
+  claim @is_up.size == @lattice.links.size
+
+  // The running counts always equal a full recount.
+  claim @up_count == @is_up.count(is_up => is_up)
+  claim every axis in 0..max_axes { @mismatched[axis] == recount(@lattice.links, @is_up, axis) }
+
+// Each bond is counted once, at the arrow that it leads from.
+pub spec fn recount(links: [Links], is_up: [Bool], axis: Axis) -> Int {
+  range_list(0, links.size).count(arrow => differs_from_next(links, is_up, axis, arrow))
+}
+
+pub spec fn differs_from_next(links: [Links], is_up: [Bool], axis: Axis, arrow: Int) -> Bool {
+  links.get(arrow) is some(own) and is_up.get(arrow) != is_up.get(own.ahead[axis])
+}
+
+// Every arrow starts up.
+pub fn Magnet.new(take lattice: Lattice) -> Magnet {
+  is_up = List.filled(lattice.arrow_count(), true)
+  Magnet { up_count: is_up.size, lattice, is_up, mismatched: [0; max_axes] }
+}
+
+pub fn Magnet.arrow_count(self) -> Size { @is_up.size }
+
+// How many more bonds on this axis would be mismatched if the arrow were flipped.
+pub fn Magnet.mismatch_change(self, arrow: Size, axis: Axis) -> Int {
+  claim -2 <= result <= 2
+
+  links = @lattice.links[arrow]
+  bond_change(@is_up, arrow, links.ahead[axis]) + bond_change(@is_up, arrow, links.behind[axis])
+}
+
+// This is arithmetic because a branch on two arrows can't be predicted.
+fn bond_change(is_up: [Bool], arrow: Size, neighbor: u32) -> Int {
+  Int(neighbor != arrow) - 2 * Int(is_up[neighbor] != is_up[arrow])
+}
+
+pub fn Magnet.flip(edit self, arrow: Size) {
+  require arrow < @is_up.size
+  claim @is_up == (old @is_up).with_item_at(arrow, not (old @is_up)[arrow])
+  claim @lattice == old @lattice
+
+  spec before = @is_up
+  changes = [@mismatch_change(arrow, 0), @mismatch_change(arrow, 1), @mismatch_change(arrow, 2)]
+  @up_count += 1 - 2 * Int(@is_up[arrow])
+  @is_up[arrow] = not @is_up[arrow]
+  @mismatched[0] += changes[0]
+  @mismatched[1] += changes[1]
+  @mismatched[2] += changes[2]
+
+  proof flip_changes_two_bonds(@lattice.links, before, @is_up, arrow, 0)
+  proof flip_changes_two_bonds(@lattice.links, before, @is_up, arrow, 1)
+  proof flip_changes_two_bonds(@lattice.links, before, @is_up, arrow, 2)
+}
+
+// On one axis, a flip only changes the bond that leads from the arrow and the one that leads to it.
+proof fn flip_changes_two_bonds(
+  links: [Links],
+  before: [Bool],
+  after: [Bool],
+  arrow: Int,
+  axis: Axis,
+) {
+  require lattice.is_mutual(links), before.size == links.size, 0 <= arrow < links.size
+  require after == before.with_item_at(arrow, not before[arrow])
+
+  spec ahead = Int(links[arrow].ahead[axis])
+  spec behind = Int(links[arrow].behind[axis])
+  claim recount(links, after, axis)
+    == recount(links, before, axis)
+      + Int(ahead != arrow)
+      - 2 * Int(before[ahead] != before[arrow])
+      + Int(behind != arrow)
+      - 2 * Int(before[behind] != before[arrow])
+
+  count_differs_at(
+    range_list(0, links.size),
+    arrow,
+    i => differs_from_next(links, before, axis, i),
+    i => differs_from_next(links, if i == arrow { after } else { before }, axis, i),
+  )
+  count_differs_at(
+    range_list(0, links.size),
+    behind,
+    i => differs_from_next(links, if i == arrow { after } else { before }, axis, i),
+    i => differs_from_next(links, after, axis, i),
+  )
+}
