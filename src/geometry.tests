@@ -65,8 +65,7 @@ test "with periodic edges, every arrow has the same number of neighbors" {
   joined = full(shape, each(2, 3, 5), :periodic)
   for arrow in 0..joined.arrow_count() { expect neighbors(joined, arrow).size == expected }
 
-  bonds = joined.bond_count(0) + joined.bond_count(1) + joined.bond_count(2)
-  expect 2 * bonds == expected * joined.arrow_count()
+  expect 2 * joined.bond_counts.sum() == expected * joined.arrow_count()
 }
 
 test "periodic edges join opposite sides" {

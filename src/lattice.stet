@@ -10,7 +10,10 @@ pub type Axis = Int where 0 <= it < max_axes
 // points back at the arrow itself.
 pub data Links { ahead: [u32; max_axes], behind: [u32; max_axes] }
 
-pub type Lattice { pub readonly links: List<Links> }
+pub type Lattice {
+  pub readonly links: List<Links>,
+  pub readonly bond_counts: [Int; max_axes] = [0; max_axes],
+}
   claim 1 <= @links.size <= u32.max_value()
   claim is_mutual(@links)
 
@@ -45,12 +48,7 @@ pub fn Lattice.join(edit self, axis: Axis, from: u32, to: u32) {
 
   @links[from].ahead[axis] = to
   @links[to].behind[axis] = from
+  @bond_counts[axis] += 1
 }
 
 pub fn Lattice.arrow_count(self) -> Size { @links.size }
-
-pub fn Lattice.bond_count(self, axis: Axis) -> Int {
-  var count = 0
-  for arrow, links in @links { count += Int(links.ahead[axis] != arrow) }
-  count
-}

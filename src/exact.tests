@@ -1,0 +1,51 @@
+// The Ising model worked out by listing every state, for magnets of a few arrows. In a state's
+// number, each bit is an arrow.
+import ./conditions { Conditions, Couplings }
+import ./magnet { Magnet }
+import ./schedule { Number, Step }
+
+pub fn held_at(temperature: Number, field: Number, couplings: Couplings) -> Conditions {
+  Conditions { step: Step { temperature, field }, couplings }
+}
+
+pub fn state_of(magnet: Magnet) -> Int {
+  var state = 0
+  for arrow, is_up in magnet.is_up { state += Int(is_up) << arrow }
+  state
+}
+
+pub fn spin(state: Int, arrow: Int) -> F64 {
+  if ((state >> arrow) & 1) == 1 { 1.0 } else { -1.0 }
+}
+
+pub fn energy(magnet: Magnet, conditions: Conditions, state: Int) -> F64 {
+  var total = 0.0
+  for arrow, links in magnet.lattice.links {
+    total -= F64(conditions.step.field) * spin(state, arrow)
+    for axis, neighbor in links.ahead {
+      if neighbor == arrow { continue }
+      total -= F64(conditions.couplings[axis]) * spin(state, arrow) * spin(state, neighbor)
+    }
+  }
+
+  total
+}
+
+pub fn probabilities(magnet: Magnet, conditions: Conditions) -> List<F64> {
+  weights = List.filled_by(
+    1 << magnet.arrow_count(),
+    state => (-energy(magnet, conditions, state) / F64(conditions.step.temperature)).exp(),
+  )
+
+  var total = 0.0
+  for weight in weights { total += weight }
+  weights.map(weight => weight / total)
+}
+
+// The share of the visits that would have to move to other states to match the exact probabilities.
+pub fn misplaced_share(visits: [Int], exact: [F64]) -> F64 {
+  total = F64(visits.sum())
+  var distance = 0.0
+  for state, count in visits { distance += (F64(count) / total - exact[state]).abs() }
+  distance / 2.0
+}
