@@ -1,0 +1,82 @@
+// What's measured at one step of a schedule.
+import ./conditions { Conditions }
+import ./magnet { Magnet }
+import ./schedule { Step }
+import ./statistics { Estimate, mean, summarize }
+
+// Each quantity is per arrow, in units where Boltzmann's constant is 1.
+pub data Reading {
+  step: Step,
+  magnetization: Estimate,
+  absolute_magnetization: Estimate,
+  energy: Estimate,
+  heat_capacity: Estimate,
+  susceptibility: Estimate,  // from the variance of |m|, so that it peaks at the transition
+  binder: Estimate?,         // none if m was always 0
+  correlation_time: F64,     // in sweeps, and 0.5 if they're independent
+  independent_samples: Int,
+}
+
+// The samples of one step, one for each sweep.
+pub type Recording {
+  conditions: Conditions,
+  arrow_count: Size,
+  m: List<F64> = [],
+  energy: List<F64> = [],
+}
+
+pub fn Recording.new(conditions: Conditions, arrow_count: Size) -> Recording {
+  Recording { conditions, arrow_count }
+}
+
+pub fn Recording.add(edit self, magnet: Magnet) {
+  arrows = F64(@arrow_count)
+  @m.push(F64(2 * magnet.up_count - @arrow_count) / arrows)
+  @energy.push(@conditions.energy(magnet) / arrows)
+}
+
+pub fn Recording.reading(self) -> Reading {
+  absolute = @m.map(m => m.abs())
+  order = summarize(absolute)
+  energy = summarize(@energy)
+
+  // The slower of the two decides. The sign of m doesn't count, since nothing else depends on it,
+  // and nor does an energy that can't change, as with no couplings.
+  independent = if energy.varies {
+    min(order.independent, energy.independent)
+  } else {
+    order.independent
+  }
+
+  arrows = F64(@arrow_count)
+  temperature = @conditions.temperature()
+  Reading {
+    step: @conditions.step,
+    magnetization: summarize(@m).mean,
+    absolute_magnetization: order.mean,
+    energy: energy.mean,
+    heat_capacity: variance(@energy).times(arrows / (temperature * temperature)),
+    susceptibility: variance(absolute).times(arrows / temperature),
+    binder: binder_cumulant(@m),
+    correlation_time: F64(@m.size) / (2.0 * independent),
+    independent_samples: (independent + 1e-6).floor().to_int() else panic("a count of sweeps fits"),
+  }
+}
+
+fn variance(series: [F64]) -> Estimate {
+  center = mean(series)
+  summarize(series.map(x => (x - center).powi(2))).mean
+}
+
+// U = 1 - <m⁴> / 3<m²>², which is 2/3 in an ordered magnet and 0 in a disordered one.
+fn binder_cumulant(magnetizations: [F64]) -> Estimate? {
+  second = mean(magnetizations.map(m => m.powi(2)))
+  fourth = mean(magnetizations.map(m => m.powi(4)))
+  if second == 0.0 { return none }
+
+  // To first order, U's error is that of the average of each sample's effect on it.
+  effects = magnetizations.map(
+    m => (2.0 * fourth * m.powi(2) / second - m.powi(4)) / (3.0 * second * second)
+  )
+  Estimate { value: 1.0 - fourth / (3.0 * second * second), error: summarize(effects).mean.error }
+}
