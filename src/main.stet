@@ -1,16 +1,23 @@
+// magnet [OPTIONS] SCHEDULE...
+//
+// Exits with 2 for a command line that's refused, and with 3 if the output couldn't be written.
 import cli
-import ./geometry { Edges, Shape, Side }
+import io
+import system
+import ./options { Options }
+import ./report
 
-// Counts the sites of a lattice.
-data Options { shape: Shape = :square, size: Side = 16 }
-
-Options is cli.Cli { shape as "--shape" }
+fn complain(exit_code: u8, message: Str) -> u8 {
+  io.report(exit_code, "magnet: {system.unquoted_line(message)}")
+}
 
 fn main() -> u8 {
-  options = cli.read<Options>("magnet") catch e { return cli.report(e) }
-  sites = geometry.site_count(options.shape, options.size)
-    else return cli.report(cli.invalid("magnet", "that lattice has too many sites"))
+  chosen = cli.read<Options>("magnet") catch e { return cli.report(e) }
+  experiment = chosen.experiment() catch e { return complain(2, e.message) }
+  output = report.text(experiment, experiment.run())
+  io.with_stdout(print => print(output)) catch e {
+    return complain(3, "the output is incomplete: {e.text()}")
+  }
 
-  Console.print("{sites} sites")
   0
 }

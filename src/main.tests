@@ -1,10 +1,70 @@
 // These tests run the real main on a simulated machine.
-import server/scenarios { CommandResult, run_command }
+import server/scenarios { run_command }
 
 fn with_tool(scene: fn()) { scenarios.run(main, autostart: false, scene) }
 
-test "counts a lattice's sites" with scenarios {
+// Runs a short experiment that has to succeed.
+fn output(arguments: Str) -> Text {
+  ran = run_command("--sizes 4 --warmup 5 --sweeps 20 {arguments}")
+  expect (ran.exit_code, ran.stderr) == (0, "")
+  ran.stdout
+}
+
+// The words of each line that starts with a digit.
+fn rows(text: Str) -> List<List<Text>> {
+  text.lines()
+    .filter(line => line.trim().get(0) is some('0'..='9'))
+    .map(line => line.words().map(word => "{word}"))
+}
+
+test "a cold magnet stays in its ground state" with scenarios {
   with_tool(() => {
-    expect run_command("--shape cubic --size 3") == CommandResult { stdout: "27 sites\n" }
+    expect rows(output("--shape triangular --couplings 1,2,0.5 T=0.01,h=0.25"))
+        .map(row => row.join(" "))
+      == ["0.01 0.25 1.000 1.000±0.000 -3.7500 0.000±0.000 0.00 0.667±0.000 10.0 1"]
+  })
+}
+
+test "each step starts from the arrows that the last one left" with scenarios {
+  with_tool(() => {
+    steps = rows(output("T=0.1 h=-5 h=0 h=5 h=0"))
+    expect steps.map(row => "{row[1]}:{row[2]}")
+      == ["0:1.000", "-5:-1.000", "0:-1.000", "5:1.000", "0:1.000"]
+  })
+}
+
+test "a seed repeats its report, and another size doesn't disturb it" with scenarios {
+  with_tool(() => {
+    command = "--vacancies 0.2 --start random T=3..2/0.5"
+    first = output(command)
+    expect output(command) == first
+    expect rows(output("{command} --seed 2")) != rows(first)
+    expect rows(output("{command} --sizes 4,3"))[3..6] == rows(first)
+    expect first.contains("13 arrows")
+  })
+}
+
+test "a bad command line is refused with its reason" with scenarios {
+  with_tool(() => {
+    for (arguments, reason) in [
+      ("", "SCHEDULE"),
+      ("T=0", "T=0: temperatures have to be above 0"),
+      ("T=1 --shape round", "--shape has to be one of"),
+      ("T=1 --sizes 1", "at least 2"),
+      ("T=1 --sizes 4,", "whole numbers"),
+      ("T=1 --sizes 4,4", "given twice"),
+      ("T=1 --sizes 65536", "more than 4,294,967,295 sites"),
+      ("T=1 --vacancies 1", "below 1"),
+      ("T=1 --vacancies -0.1", "at least 0"),
+      ("T=1 --couplings 1,1,1", "has 2 axes"),
+      ("T=1 --couplings nan", "expected a number"),
+      ("T=1 --sweeps 0", "at least 1"),
+      ("T=1 --warmup -1", "can't be negative"),
+    ] {
+      // As in a shell, a command that began with T=0 would set a variable.
+      ran = run_command("--seed 1 {arguments}")
+      expect (ran.exit_code, ran.stdout) == (2, "")
+      expect ran.stderr.contains(reason)
+    }
   })
 }
