@@ -32,10 +32,11 @@ pub fn energy(magnet: Magnet, conditions: Conditions, state: Int) -> F64 {
 }
 
 pub fn probabilities(magnet: Magnet, conditions: Conditions) -> List<F64> {
-  weights = List.filled_by(
-    1 << magnet.arrow_count(),
-    state => (-energy(magnet, conditions, state) / F64(conditions.step.temperature)).exp(),
-  )
+  energies = List.filled_by(1 << magnet.arrow_count(), state => energy(magnet, conditions, state))
+
+  // Measuring from the ground state keeps a cold magnet's weights from overflowing.
+  lowest = energies.min_by(e => e) else panic("there's a state")
+  weights = energies.map(e => ((lowest - e) / F64(conditions.step.temperature)).exp())
 
   var total = 0.0
   for weight in weights { total += weight }

@@ -7,6 +7,12 @@ import ./magnet { Magnet }
 import ./metropolis { Metropolis }
 import ./reading { Reading, Recording }
 import ./schedule { Step }
+import ./wolff { Wolff }
+
+pub table Method | title: Str {
+  metropolis     | "Metropolis"
+  wolff          | "Wolff"
+}
 
 pub type Start = up | random
 pub type Warmup = Int where 0 <= it, "can't be negative"
@@ -17,6 +23,7 @@ pub data Experiment {
   vacancies: Share where 0 <= it < 1,
   couplings: Couplings,
   steps: List<Step> where not it.is_empty(),
+  methods: List<Method>,
   start: Start,
   warmup: Warmup,
   sweeps: Positive,
@@ -24,13 +31,50 @@ pub data Experiment {
 }
 
 // One magnet's way through the schedule, with a reading for each step.
-pub data Run { grid: Grid, arrow_count: Size, readings: List<Reading> }
+pub data Run { grid: Grid, method: Method, arrow_count: Size, readings: List<Reading> }
 
-pub fn Experiment.run(self) -> List<Run> { parallel.map(@grids, grid => @run_one(grid)) }
+// Returns a run for each size and method, or refuses before it has flipped anything.
+pub fn Experiment.run(self) -> List<Run> {
+  claim fails
+    == (@methods.has(:wolff)
+      and (@steps.any(step => step.field != 0) or @couplings.any(coupling => coupling < 0)))
 
-fn Experiment.run_one(self, grid: Grid) -> Run {
-  // The stream goes by the size, so that adding a size doesn't change the others' results.
-  var rng = random.stream(@seed, grid.size)
+  if @methods.has(:wolff) {
+    for step in @steps {
+      if wolff.refusal(@conditions(step)) is some(reason) { fail reason }
+    }
+  }
+
+  var runs = List<Run>()
+  by_size = parallel.map(@grids, grid => parallel.map(@methods, method => @run_one(grid, method)))
+  for of_size in take by_size { runs.append(of_size) }
+  runs
+}
+
+fn Experiment.conditions(self, step: Step) -> Conditions {
+  Conditions { step, couplings: @couplings }
+}
+
+fn Experiment.run_one(self, grid: Grid, method: Method) -> Run {
+  proved require method is :metropolis or every step in @steps { wolff.is_valid(@conditions(step)) }
+
+  var magnet = @first_magnet(grid), rng = @stream(grid, 1 + Int(method))
+  var readings = List<Reading>()
+  for step in @steps {
+    readings.push(@measure(method, @conditions(step), edit magnet, edit rng))
+  }
+
+  Run { grid, method, arrow_count: magnet.arrow_count(), readings }
+}
+
+// Each size has one stream of random numbers for its magnet and one for each method. So adding a
+// size or a method doesn't change the others' results, and both methods get the same vacancies.
+fn Experiment.stream(self, grid: Grid, purpose: Int) -> random.Rng {
+  random.stream(@seed, 3 * grid.size + purpose)
+}
+
+fn Experiment.first_magnet(self, grid: Grid) -> Magnet {
+  var rng = @stream(grid, 0)
   var magnet = Magnet(grid.lattice(grid.choose_occupied(@vacancies, edit rng)))
   if @start is :random {
     for arrow in 0..magnet.arrow_count() {
@@ -38,27 +82,36 @@ fn Experiment.run_one(self, grid: Grid) -> Run {
     }
   }
 
-  var readings = List<Reading>()
-  for step in @steps {
-    readings.push(@measure(Conditions { step, couplings: @couplings }, edit magnet, edit rng))
-  }
-
-  Run { grid, arrow_count: magnet.arrow_count(), readings }
+  magnet
 }
 
 fn Experiment.measure(
   self,
+  method: Method,
   conditions: Conditions,
   edit magnet: Magnet,
   edit rng: random.Rng,
 ) -> Reading {
-  rule = Metropolis(conditions)
-  for _ in 0..@warmup { rule.sweep(edit magnet, edit rng) }
+  proved require method is :metropolis or wolff.is_valid(conditions)
 
   var recording = Recording(conditions, magnet.arrow_count())
-  for _ in 0..@sweeps {
-    rule.sweep(edit magnet, edit rng)
-    recording.add(magnet)
+  match method {
+    :metropolis => {
+      rule = Metropolis(conditions)
+      for _ in 0..@warmup { rule.sweep(edit magnet, edit rng) }
+      for _ in 0..@sweeps {
+        rule.sweep(edit magnet, edit rng)
+        recording.add(magnet)
+      }
+    }
+    :wolff => {
+      var rule = Wolff(conditions)
+      rule.warm_up(@warmup, edit magnet, edit rng)
+      for _ in 0..@sweeps {
+        rule.sweep(edit magnet, edit rng)
+        recording.add(magnet)
+      }
+    }
   }
 
   recording.reading()

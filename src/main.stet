@@ -14,7 +14,8 @@ fn complain(exit_code: u8, message: Str) -> u8 {
 fn main() -> u8 {
   chosen = cli.read<Options>("magnet") catch e { return cli.report(e) }
   experiment = chosen.experiment() catch e { return complain(2, e.message) }
-  output = report.text(experiment, experiment.run())
+  runs = experiment.run() catch reason { return complain(2, report.refusal(reason)) }
+  output = report.text(experiment, runs)
   io.with_stdout(print => print(output)) catch e {
     return complain(3, "the output is incomplete: {e.text()}")
   }

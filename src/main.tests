@@ -68,3 +68,30 @@ test "a bad command line is refused with its reason" with scenarios {
     }
   })
 }
+
+test "cluster flips are refused in a field or with a negative coupling" with scenarios {
+  with_tool(() => {
+    for (arguments, why) in [
+      ("T=3..2/0.5 h=0.1", "in a field, and the schedule has h=0.1"),
+      ("--couplings 1,-0.5 T=2", "with a negative coupling, such as -0.5"),
+    ] {
+      for method in ["wolff", "both"] {
+        ran = run_command("--method {method} {arguments}")
+        expect (ran.exit_code, ran.stdout) == (2, "")
+        expect ran.stderr == "magnet: cluster flips are invalid {why}. Use --method metropolis\n"
+      }
+
+      expect not rows(output(arguments)).is_empty()
+    }
+
+    expect rows(output("--method wolff --couplings 1,0 T=2,h=0")).size == 1
+  })
+}
+
+test "each method gives the same results alone as beside the other" with scenarios {
+  with_tool(() => {
+    command = "--vacancies 0.3 T=3..2/0.5 --method"
+    expect rows(output("{command} both"))[..6]
+      == rows(output("{command} metropolis")) + rows(output("{command} wolff"))
+  })
+}

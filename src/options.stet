@@ -1,9 +1,15 @@
 // The command line, and the experiment that it describes.
 import cli
 import ./conditions { Couplings }
-import ./experiment { Experiment, Positive, Start, Warmup }
+import ./experiment { Experiment, Method, Positive, Start, Warmup }
 import ./geometry { Edges, Grid, Shape, Side }
 import ./schedule { Number }
+
+pub table Choice | methods: List<Method> {
+  metropolis     | [:metropolis]
+  wolff          | [:wolff]
+  both           | [:metropolis, :wolff]
+}
 
 // Runs the Ising model through a schedule of temperatures T and fields h, such as:
 //   T=3..1.5/0.1             cool from 3 to 1.5, in strides of 0.1
@@ -12,15 +18,16 @@ import ./schedule { Number }
 //   h=0.2,T=3..1/0.5 h=0     cool in a field, and then switch it off
 pub data Options {
   schedule: List<Text> where it.size > 0,
-  shape: Shape = :square,    // the lattice
-  sizes: Text = "16",        // cells along each side, such as 8,16,32
-  edges: Edges = :periodic,  // whether opposite sides are joined
-  vacancies: Text = "0",     // the share of sites that are empty, such as 0.1
-  couplings: Text = "1",     // one for all bonds, or one for each axis, such as 1,0.5
-  start: Start = :up,        // how the arrows point at first
-  warmup: Warmup = 500,      // sweeps to discard at each step
-  sweeps: Positive = 5000,   // sweeps to measure at each step
-  seed: Int = 1,             // the same seed gives the same report
+  shape: Shape = :square,        // the lattice
+  sizes: Text = "16",            // cells along each side, such as 8,16,32
+  edges: Edges = :periodic,      // whether opposite sides are joined
+  vacancies: Text = "0",         // the share of sites that are empty, such as 0.1
+  couplings: Text = "1",         // one for all bonds, or one for each axis, such as 1,0.5
+  method: Choice = :metropolis,  // single flips or cluster flips
+  start: Start = :up,            // how the arrows point at first
+  warmup: Warmup = 500,          // sweeps to discard at each step
+  sweeps: Positive = 5000,       // sweeps to measure at each step
+  seed: Int = 1,                 // the same seed gives the same report
 }
 
 pub Options is cli.Cli {
@@ -30,6 +37,7 @@ pub Options is cli.Cli {
   edges as "--edges",
   vacancies as "--vacancies SHARE",
   couplings as "--couplings J,…",
+  method as "--method",
   start as "--start"
 }
 
@@ -44,6 +52,7 @@ pub fn Options.experiment(self) -> Experiment {
     vacancies: parse_vacancies(@vacancies),
     couplings: parse_couplings(@couplings, @shape),
     steps,
+    methods: @method.methods,
     start: @start,
     warmup: @warmup,
     sweeps: @sweeps,

@@ -4,11 +4,21 @@ import ./experiment { Experiment, Run }
 import ./reading { Reading }
 import ./schedule { show }
 import ./statistics { Estimate }
+import ./wolff
 
 pub fn text(experiment: Experiment, runs: [Run]) -> Text {
   var sections: List<Text> = [heading(experiment)]
   for run in runs { sections.push(readings_table(run)) }
   sections.join("\n")
+}
+
+pub fn refusal(reason: wolff.Refusal) -> Text {
+  why = match reason {
+    :in_field(field) => "in a field, and the schedule has h={show(field)}"
+    :negative_coupling(coupling) => "with a negative coupling, such as {show(coupling)}"
+  }
+
+  "cluster flips are invalid {why}. Use --method metropolis"
 }
 
 fn heading(experiment: Experiment) -> Text {
@@ -23,7 +33,7 @@ fn heading(experiment: Experiment) -> Text {
 
 fn readings_table(run: Run) -> Text {
   header = ["T", "h", "m", "|m|", "energy", "heat cap.", "suscept.", "Binder", "tau", "samples"]
-  "Size {run.grid.size}, {run.arrow_count.with_noun("arrow", "arrows")}\n"
+  "Size {run.grid.size}, {run.arrow_count.with_noun("arrow", "arrows")}, {run.method.title}\n"
     + columns(header, run.readings.map(reading => reading_row(reading)))
 }
 

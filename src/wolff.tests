@@ -1,0 +1,38 @@
+import ./exact { held_at }
+import ./samples { Sample }
+
+// Chance alone misplaces about 0.01 of the visits.
+test "cluster flips visit each state as often as Boltzmann says" {
+  (sample, conditions) = each(
+    (Sample { shape: :chain, size: 4, edges: :open }, held_at(1.5, 0, [1, 0, 0])),
+    (Sample { shape: :square, size: 2 }, held_at(3, 0, [1, 0.5, 0])),
+    (Sample { shape: :triangular, size: 2, edges: :open }, held_at(2, 0, [1, 0, 0.7])),
+    (Sample { shape: :cubic, size: 2, percent_vacant: 50 }, held_at(3, 0, [1, 0.2, 0.6])),
+    (Sample { shape: :square, size: 2 }, held_at(1, 0, [0, 0, 0])),  // Each cluster is one arrow.
+    (Sample { shape: :square, size: 2 }, held_at(0.01, 0, [1, 1, 0])),  // Each is all of them.
+  )
+
+  var magnet = sample.magnet(), rng = random.new(1), rule = Wolff(conditions)
+  var visits = List.filled(1 << magnet.arrow_count(), 0)
+  rule.warm_up(0, edit magnet, edit rng)
+  for _ in 0..40_000 {
+    rule.sweep(edit magnet, edit rng)
+    visits[exact.state_of(magnet)] += 1
+  }
+
+  expect exact.misplaced_share(visits, exact.probabilities(magnet, conditions)) < 0.02
+}
+
+test "a sweep flips about as many arrows as there are" {
+  (temperature, clusters) = each((Number(0.01), 1), (Number(1_000_000), 16))
+  var magnet = Sample { shape: :square, size: 4 }.magnet(), rng = random.new(1)
+  var rule = Wolff(held_at(temperature, 0, [1, 1, 0]))
+  rule.warm_up(3, edit magnet, edit rng)
+  expect rule.clusters_per_sweep == clusters
+}
+
+test refusal {
+  held_at(2, 0, [1, 0, 0])         => none
+  held_at(2, -0.000001, [1, 1, 1]) => :in_field(-0.000001)
+  held_at(2, 0, [1, 1, -0.5])      => :negative_coupling(-0.5)
+}
