@@ -21,7 +21,7 @@ test "a cold magnet stays in its ground state" with scenarios {
   with_tool(() => {
     expect rows(output("--shape triangular --couplings 1,2,0.5 T=0.01,h=0.25"))
         .map(row => row.join(" "))
-      == ["0.01 0.25 1.000 1.000±0.000 -3.7500 0.000±0.000 0.00 0.667±0.000 10.0 1"]
+      == ["0.01 0.25 1.000 1.000±0.000 -3.7500 0.000±0.000 0.00 0.667±0.000 1.0 100% 10.0 1"]
   })
 }
 

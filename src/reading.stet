@@ -1,10 +1,11 @@
 // What's measured at one step of a schedule.
 import ./conditions { Conditions }
+import ./domains { Domains }
 import ./magnet { Magnet }
 import ./schedule { Step }
 import ./statistics { Estimate, mean, summarize }
 
-// Each quantity is per arrow, in units where Boltzmann's constant is 1.
+// The first five quantities are per arrow, in units where Boltzmann's constant is 1.
 pub data Reading {
   step: Step,
   magnetization: Estimate,
@@ -13,9 +14,14 @@ pub data Reading {
   heat_capacity: Estimate,
   susceptibility: Estimate,  // from the variance of |m|, so that it peaks at the transition
   binder: Estimate?,         // none if m was always 0
-  correlation_time: F64,     // in sweeps, and 0.5 if they're independent
+  domain_count: F64,
+  largest_domain: F64,    // as a share of the arrows
+  correlation_time: F64,  // in sweeps, and 0.5 if they're independent
   independent_samples: Int,
 }
+
+// Finding the domains costs more than a sweep does, so it's only done this often.
+const sweeps_per_census = 10
 
 // The samples of one step, one for each sweep.
 pub type Recording {
@@ -23,6 +29,7 @@ pub type Recording {
   arrow_count: Size,
   m: List<F64> = [],
   energy: List<F64> = [],
+  censuses: List<Domains> = [],
 }
 
 pub fn Recording.new(conditions: Conditions, arrow_count: Size) -> Recording {
@@ -30,6 +37,8 @@ pub fn Recording.new(conditions: Conditions, arrow_count: Size) -> Recording {
 }
 
 pub fn Recording.add(edit self, magnet: Magnet) {
+  if @m.size % sweeps_per_census == 0 { @censuses.push(domains.find(magnet)) }
+
   arrows = F64(@arrow_count)
   @m.push(F64(2 * magnet.up_count - @arrow_count) / arrows)
   @energy.push(@conditions.energy(magnet) / arrows)
@@ -58,6 +67,8 @@ pub fn Recording.reading(self) -> Reading {
     heat_capacity: variance(@energy).times(arrows / (temperature * temperature)),
     susceptibility: variance(absolute).times(arrows / temperature),
     binder: binder_cumulant(@m),
+    domain_count: mean(@censuses.map(census => F64(census.count))),
+    largest_domain: mean(@censuses.map(census => F64(census.largest))) / arrows,
     correlation_time: F64(@m.size) / (2.0 * independent),
     independent_samples: (independent + 1e-6).floor().to_int() else panic("a count of sweeps fits"),
   }

@@ -78,4 +78,11 @@ test "free arrows give many samples, though their energy never changes" {
   expect reading.independent_samples > 300
 }
 
+test "a ring has a domain for each mismatched bond" {
+  // Four free arrows have 2 such bonds on average, and one time in 8 they're one domain with none.
+  reading = measure(Sample { shape: :chain, size: 4 }, held_at(1, 0, [0, 0, 0]), 40_000, 1)
+  expect reading.domain_count.is_near(2.0 + 1.0 / 8.0, 0.05)
+  expect reading.largest_domain.is_near(F64(2 * 4 + 8 * 3 + 4 * 2 + 2 * 1) / 16.0 / 4.0, 0.015)
+}
+
 expect binder_cumulant([0.0, 0.0]) is none

@@ -32,7 +32,10 @@ fn heading(experiment: Experiment) -> Text {
 }
 
 fn readings_table(run: Run) -> Text {
-  header = ["T", "h", "m", "|m|", "energy", "heat cap.", "suscept.", "Binder", "tau", "samples"]
+  header = [
+    "T", "h", "m", "|m|", "energy", "heat cap.", "suscept.", "Binder", "domains", "largest", "tau",
+    "samples",
+  ]
   "Size {run.grid.size}, {run.arrow_count.with_noun("arrow", "arrows")}, {run.method.title}\n"
     + columns(header, run.readings.map(reading => reading_row(reading)))
 }
@@ -47,6 +50,8 @@ fn reading_row(reading: Reading) -> List<Text> {
     with_error(reading.heat_capacity, 3),
     fixed(reading.susceptibility.value, 2),
     reading.binder.map(binder => with_error(binder, 3)) else "-",
+    fixed(reading.domain_count, 1),
+    "{fixed(100.0 * reading.largest_domain, 0)}%",
     fixed(reading.correlation_time, 1),
     "{reading.independent_samples}",
   ]
