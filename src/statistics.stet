@@ -13,6 +13,14 @@ pub fn Estimate.minus(self, other: Estimate) -> Estimate {
   Estimate { value: @value - other.value, error: @error.hypot(other.error) }
 }
 
+// The estimates have to be independent, and count equally.
+pub fn average(estimates: [Estimate]) -> Estimate {
+  Estimate {
+    value: mean(estimates.map(estimate => estimate.value)),
+    error: math.sum_of(estimates, estimate => estimate.error.powi(2)).sqrt() / F64(estimates.size),
+  }
+}
+
 // `independent` is how many independent samples would give as small an error.
 pub data Summary { mean: Estimate, independent: F64, varies: Bool }
 

@@ -1,0 +1,84 @@
+// A point on made-up curves that all cross at 2.25.
+fn ideal(size: Int, temperature: Number) -> Point {
+  gap = 0.05 * (F64(size) * (F64(temperature) - 2.25) / 8.0).exp()
+  Point {
+    size,
+    temperature,
+    binder: Estimate { value: 2.0 / 3.0 - gap, error: gap / 100.0 },
+    samples: 100,
+  }
+}
+
+fn curves(sizes: [Int], temperatures: [Number]) -> List<Point> {
+  sizes.flat_map(size => temperatures.map(temperature => ideal(size, temperature)))
+}
+
+fn crossing_of(finding: Finding) -> Crossing { finding.best()?.crossing else panic("no crossing") }
+
+test "the curves' crossing is found, in any order and with repeated visits" {
+  points = curves([8, 16, 32], [2.6, 2, 2.4, 2.2, 2.4])
+  finding = locate([8, 16, 32], points, 100)
+  expect finding.left_out.is_empty()
+  expect finding.comparisons.map(pair => (pair.smaller, pair.larger)) == [(8, 16), (16, 32)]
+  expect finding.best()?.larger == 32
+
+  crossing = crossing_of(finding)
+  expect crossing.temperature.value.is_near(2.25, 1e-9)
+  expect (crossing.below, crossing.above) == (2.2, 2.4)
+
+  // The lead falls by 2 for each degree. Its error is 0.01 √2 at 2.2, and 0.01 at 2.4.
+  expect crossing.temperature.error.is_near(
+    (0.75 * 0.01 * F64(2).sqrt()).hypot(0.25 * 0.01) / 2.0,
+    1e-9,
+  )
+}
+
+test "whatever an undersampled temperature measured, it has no effect" (value: i8, at: u8) {
+  temperature = Number.units(2_000_000 + 2500 * Int(at))
+  if temperature == 2 or temperature == 2.5 { return }
+
+  sound = curves([8, 16], [2, 2.5])
+  binder = Estimate { value: F64(value) / 200.0, error: 1e-6 }
+  wild = Point { size: 16, temperature, binder, samples: 99 }
+
+  // The other size and the other visit have enough samples, and are left out with it.
+  others: List<Point> = [Point { ..ideal(8, temperature), binder }, ideal(16, temperature), wild]
+  finding = locate([8, 16], sound + others, 100)
+  expect finding.left_out == [temperature]
+  expect finding.comparisons == locate([8, 16], sound, 100).comparisons
+}
+
+test "there's no estimate without two sizes and both sides of the transition" {
+  expect locate([8, 16], [], 100).best() is none
+  expect locate([8], curves([8], [2, 2.5]), 100).best() is none
+  expect locate([8, 16], curves([8, 16], [2.3, 2.5]), 100).best() is none
+  expect locate([8, 16], curves([8, 16], [2, 2.2]), 100).best() is none
+  expect locate([8, 16], curves([8, 16], [2, 2.5]), 101).best() is none
+}
+
+// Leads at the temperatures 1, 2, 3 and so on, each with an error of 1.
+fn crossing_for(amounts: [F64]) -> Crossing? {
+  find_crossing(List.filled_by(amounts.size, at => Lead {
+    temperature: Number(at + 1),
+    amount: Estimate { value: amounts[at], error: 1.0 },
+  }))
+}
+
+test "noise isn't taken for a crossing" {
+  expect crossing_for([2.0, -2.0, 1.0, -9.0]) is none
+  expect crossing_for([-9.0, 9.0]) is none
+  expect crossing_for([1.0, -1.0, 9.0, -9.0, 2.0, -2.0])?.temperature.value == 3.5
+  expect crossing_for([9.0, 0.0, -9.0])?.temperature.value == 2.0
+}
+
+test "several changes of sign widen the error" {
+  crossing = crossing_for([9.0, 1.0, -1.0, 1.0, -1.0, -9.0]) else panic("no crossing")
+  expect crossing.temperature.value == 3.5
+  expect 1.0 < crossing.temperature.error < 1.1
+}
+
+test "a frozen magnet, or one with no magnetization, says nothing about order" {
+  frozen = Estimate { value: 1.0 - 1.0 / 3.0, error: 0.0 }
+  expect disorder([Point { ..ideal(8, 1), binder: frozen }], 8) is none
+  expect disorder([Point { ..ideal(8, 1), binder: none }], 8) is none
+}
