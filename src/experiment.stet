@@ -7,6 +7,7 @@ import ./magnet { Magnet }
 import ./metropolis { Metropolis }
 import ./reading { Reading, Recording }
 import ./schedule { Step }
+import ./transition { Finding, Point }
 import ./wolff { Wolff }
 
 pub table Method | title: Str {
@@ -27,6 +28,7 @@ pub data Experiment {
   start: Start,
   warmup: Warmup,
   sweeps: Positive,
+  min_samples: Positive,
   seed: Int,
 }
 
@@ -49,6 +51,27 @@ pub fn Experiment.run(self) -> List<Run> {
   by_size = parallel.map(@grids, grid => parallel.map(@methods, method => @run_one(grid, method)))
   for of_size in take by_size { runs.append(of_size) }
   runs
+}
+
+// Returns none if a coupling is negative, since magnetization then doesn't measure order. A field
+// smooths the transition away, so the steps that have one are passed over.
+pub fn Experiment.transition(self, runs: [Run], method: Method) -> Finding? {
+  if @couplings.any(coupling => coupling < 0) { return none }
+
+  var points = List<Point>()
+  for run in runs {
+    for reading in run.readings {
+      if run.method != method or reading.step.field != 0 { continue }
+      points.push(Point {
+        size: run.grid.size,
+        temperature: reading.step.temperature,
+        binder: reading.binder,
+        samples: reading.independent_samples,
+      })
+    }
+  }
+
+  transition.locate(@grids.map(grid => grid.size), points, @min_samples)
 }
 
 fn Experiment.conditions(self, step: Step) -> Conditions {

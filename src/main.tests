@@ -21,7 +21,7 @@ test "a cold magnet stays in its ground state" with scenarios {
   with_tool(() => {
     expect rows(output("--shape triangular --couplings 1,2,0.5 T=0.01,h=0.25"))
         .map(row => row.join(" "))
-      == ["0.01 0.25 1.000 1.000±0.000 -3.7500 0.000±0.000 0.00 0.667±0.000 1.0 100% 10.0 1"]
+      == ["0.01 0.25 1.000 1.000±0.000 -3.7500 0.000±0.000 0.00 0.667±0.000 1.0 100% 10.0 *1"]
   })
 }
 
@@ -93,5 +93,25 @@ test "each method gives the same results alone as beside the other" with scenari
     command = "--vacancies 0.3 T=3..2/0.5 --method"
     expect rows(output("{command} both"))[..6]
       == rows(output("{command} metropolis")) + rows(output("{command} wolff"))
+  })
+}
+
+test "the temperatures that are left out are those marked in any table, with no field"
+    with scenarios {
+  with_tool(() => {
+    text = output("--sizes 3,5 --sweeps 200 --min-samples 30 T=0.1,h=1 h=0,T=0.2 T=2..10/2")
+    marked = rows(text).filter(row => row[1] == "0" and row[row.size - 1].starts_with("*"))
+    listed = Set.of(marked.map(row => row[0])).keys().sorted_by(word => word.to_float() else 0.0)
+    expect listed.has("0.2") and not listed.has("10")
+    expect text.contains("fewer than 30 independent samples: T = {listed.join(", ")}\n")
+  })
+}
+
+test "where there's no transition estimate, the report says why" with scenarios {
+  with_tool(() => {
+    expect output("T=2..3/1").contains("No estimate: that takes two sizes")
+    expect output("--sizes 4,6 --couplings -1 T=2..3/1").contains("No estimate: with a negative")
+    expect output("--sizes 4,6 T=2..3/1").contains("samples: T = 2, 3\nNo estimate.")
+    expect not output("--sizes 4,6 h=1,T=2..3/1").contains("Transition")
   })
 }

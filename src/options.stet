@@ -27,7 +27,9 @@ pub data Options {
   start: Start = :up,            // how the arrows point at first
   warmup: Warmup = 500,          // sweeps to discard at each step
   sweeps: Positive = 5000,       // sweeps to measure at each step
-  seed: Int = 1,                 // the same seed gives the same report
+  // independent samples that a temperature needs, to count toward the transition
+  min_samples: Positive = 100,
+  seed: Int = 1,  // the same seed gives the same report
 }
 
 pub Options is cli.Cli {
@@ -56,6 +58,7 @@ pub fn Options.experiment(self) -> Experiment {
     start: @start,
     warmup: @warmup,
     sweeps: @sweeps,
+    min_samples: @min_samples,
     seed: @seed,
   }
 }

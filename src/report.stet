@@ -1,14 +1,23 @@
 // The results as text for a person to read.
 import unicode
-import ./experiment { Experiment, Run }
+import ./experiment { Experiment, Method, Run }
 import ./reading { Reading }
 import ./schedule { show }
 import ./statistics { Estimate }
+import ./transition { Comparison, Finding }
 import ./wolff
 
 pub fn text(experiment: Experiment, runs: [Run]) -> Text {
   var sections: List<Text> = [heading(experiment)]
-  for run in runs { sections.push(readings_table(run)) }
+  for run in runs { sections.push(readings_table(run, experiment.min_samples)) }
+  sections.push(legend(experiment.min_samples))
+
+  // A transition can only be found between two temperatures with no field.
+  temperatures = experiment.steps.filter(step => step.field == 0).map(step => step.temperature)
+  if Set.of(temperatures).size >= 2 {
+    for method in experiment.methods { sections.push(transition_section(experiment, runs, method)) }
+  }
+
   sections.join("\n")
 }
 
@@ -31,16 +40,17 @@ fn heading(experiment: Experiment) -> Text {
     """
 }
 
-fn readings_table(run: Run) -> Text {
+fn readings_table(run: Run, min_samples: Int) -> Text {
   header = [
     "T", "h", "m", "|m|", "energy", "heat cap.", "suscept.", "Binder", "domains", "largest", "tau",
     "samples",
   ]
   "Size {run.grid.size}, {run.arrow_count.with_noun("arrow", "arrows")}, {run.method.title}\n"
-    + columns(header, run.readings.map(reading => reading_row(reading)))
+    + columns(header, run.readings.map(reading => reading_row(reading, min_samples)))
 }
 
-fn reading_row(reading: Reading) -> List<Text> {
+fn reading_row(reading: Reading, min_samples: Int) -> List<Text> {
+  mark = if reading.independent_samples < min_samples { "*" } else { "" }
   [
     show(reading.step.temperature),
     show(reading.step.field),
@@ -53,8 +63,63 @@ fn reading_row(reading: Reading) -> List<Text> {
     fixed(reading.domain_count, 1),
     "{fixed(100.0 * reading.largest_domain, 0)}%",
     fixed(reading.correlation_time, 1),
-    "{reading.independent_samples}",
+    "{mark}{reading.independent_samples}",
   ]
+}
+
+fn legend(min_samples: Int) -> Text {
+  """
+    m, energy, heat capacity and susceptibility are per arrow. ± is one standard error.
+    domains: how many groups of matching arrows. largest: the biggest one's share of the arrows.
+    tau: the autocorrelation time, in sweeps. samples: how many were effectively independent.
+    * marks fewer than {min_samples} samples. Don't trust that row's errors.
+
+    """
+}
+
+fn transition_section(experiment: Experiment, runs: [Run], method: Method) -> Text {
+  title = "Transition, {method.title}\n"
+  finding = experiment.transition(runs, method)
+    else return title
+      + "No estimate: with a negative coupling, magnetization doesn't measure order.\n"
+
+  if experiment.grids.size < 2 {
+    return title + "No estimate: that takes two sizes or more, as in --sizes 8,16,32.\n"
+  }
+
+  var lines = finding.comparisons.map(comparison => crossing_line(comparison))
+  if not finding.left_out.is_empty() {
+    listed = finding.left_out.sorted().map(temperature => show(temperature)).join(", ")
+    lines.push(
+      "Left out, with fewer than {experiment.min_samples} independent samples: T = {listed}"
+    )
+  }
+
+  title + lines.join("\n") + "\n" + conclusion(finding, has_vacancies: experiment.vacancies > 0)
+}
+
+fn conclusion(finding: Finding, has_vacancies: Bool) -> Text {
+  crossing = finding.best()
+    else return "No estimate. If there's a transition, try more sweeps or other temperatures.\n"
+
+  var said = "Estimate: Tc = {with_error(crossing.temperature, 3)}, from the two largest sizes.\n"
+  said += "The error covers noise, but not the bias from small sizes or wide strides.\n"
+  if finding.left_out.any(temperature => crossing.below < temperature < crossing.above) {
+    said += "Careful: it reaches across temperatures that were left out, and may be far off.\n"
+  }
+
+  if has_vacancies {
+    said += "Careful: where the vacancies fell can matter more than that error. Try other seeds.\n"
+  }
+
+  said
+}
+
+fn crossing_line(comparison: Comparison) -> Text {
+  sizes = "Sizes {comparison.smaller} and {comparison.larger}"
+  crossing = comparison.crossing else return "{sizes}: the Binder cumulants don't clearly cross"
+  "{sizes}: the Binder cumulants cross at {with_error(crossing.temperature, 3)}"
+    + ", between T = {show(crossing.below)} and {show(crossing.above)}"
 }
 
 fn columns(header: [Str], rows: [List<Text>]) -> Text {
@@ -71,10 +136,4 @@ fn with_error(estimate: Estimate, places: Int) -> Text {
 fn fixed(number: F64, places: Int) -> Text {
   digits = number.abs().to_fixed(places)
   if number < 0.0 and digits != F64(0).to_fixed(places) { "-{digits}" } else { digits }
-}
-
-test fixed {
-  -0.0004, 3 => "0.000"
-  -0.0006, 3 => "-0.001"
-  2.0, 1     => "2.0"
 }

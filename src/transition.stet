@@ -56,10 +56,9 @@ fn undersampled(points: [Point], min_samples: Int) -> Set<Number> {
   temperatures
 }
 
-// Small lattices shift a crossing, so the best one is that of the largest sizes.
-pub fn Finding.best(self) -> Comparison? {
-  @comparisons.last_where(comparison => comparison.crossing is not none)
-}
+// Small lattices shift a crossing, and can show one that larger ones don't. So only the two largest
+// sizes give the estimate.
+pub fn Finding.best(self) -> Crossing? { @comparisons.last()?.crossing }
 
 fn compare(sizes: [Int], points: [Point]) -> List<Comparison> {
   var comparisons = List<Comparison>()

@@ -13,14 +13,14 @@ fn curves(sizes: [Int], temperatures: [Number]) -> List<Point> {
   sizes.flat_map(size => temperatures.map(temperature => ideal(size, temperature)))
 }
 
-fn crossing_of(finding: Finding) -> Crossing { finding.best()?.crossing else panic("no crossing") }
+fn crossing_of(finding: Finding) -> Crossing { finding.best() else panic("no crossing") }
 
 test "the curves' crossing is found, in any order and with repeated visits" {
   points = curves([8, 16, 32], [2.6, 2, 2.4, 2.2, 2.4])
   finding = locate([8, 16, 32], points, 100)
   expect finding.left_out.is_empty()
   expect finding.comparisons.map(pair => (pair.smaller, pair.larger)) == [(8, 16), (16, 32)]
-  expect finding.best()?.larger == 32
+  expect finding.best() == finding.comparisons[1].crossing
 
   crossing = crossing_of(finding)
   expect crossing.temperature.value.is_near(2.25, 1e-9)
@@ -54,6 +54,12 @@ test "there's no estimate without two sizes and both sides of the transition" {
   expect locate([8, 16], curves([8, 16], [2.3, 2.5]), 100).best() is none
   expect locate([8, 16], curves([8, 16], [2, 2.2]), 100).best() is none
   expect locate([8, 16], curves([8, 16], [2, 2.5]), 101).best() is none
+}
+
+test "a crossing of small sizes isn't the estimate if the largest don't cross" {
+  finding = locate([8, 16, 32], curves([8, 16], [2, 2.5]) + curves([32], [2.5]), 100)
+  expect finding.comparisons[0].crossing is not none
+  expect finding.best() is none
 }
 
 // Leads at the temperatures 1, 2, 3 and so on, each with an error of 1.
