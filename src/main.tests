@@ -27,7 +27,7 @@ test "a cold magnet stays in its ground state" with scenarios {
 
 test "each step starts from the arrows that the last one left" with scenarios {
   with_tool(() => {
-    steps = rows(output("T=0.1 h=-5 h=0 h=5 h=0"))
+    steps = rows(output("T=0.1 h=-5 h=0 h=5 h=0").cut_text("Memory of past fields").0)
     expect steps.map(row => "{row[1]}:{row[2]}")
       == ["0:1.000", "-5:-1.000", "0:-1.000", "5:1.000", "0:1.000"]
   })
@@ -113,5 +113,28 @@ test "where there's no transition estimate, the report says why" with scenarios 
     expect output("--sizes 4,6 --couplings -1 T=2..3/1").contains("No estimate: with a negative")
     expect output("--sizes 4,6 T=2..3/1").contains("samples: T = 2, 3\nNo estimate.")
     expect not output("--sizes 4,6 h=1,T=2..3/1").contains("Transition")
+  })
+}
+
+test "a cold magnet remembers its field until that outweighs its four neighbors" with scenarios {
+  with_tool(() => {
+    (_, some(memory)) =
+      output("T=0.01,h=5..-5..5/2").cut_text("Memory of past fields") else panic("no table")
+    expect rows(memory).map(row => row.join(" "))
+      == ["0.01 5 -5 1.000 -4.000 -", "0.01 -5 5 -1.000 4.000 16.000"]
+    expect not output("T=1..2/1").contains("Memory")
+  })
+}
+
+test "near the transition, cluster flips agree with single flips and give more samples"
+    with scenarios {
+  with_tool(() => {
+    text = output("--sizes 8 --method both --warmup 50 --sweeps 1500 T=2.3 T=0.01")
+    (tables, some(comparison)) = text.cut_text("Single flips against") else panic("no table")
+    [row, frozen] = rows(comparison) else panic("expected a row for each step")
+    expect row[1..3] == [rows(tables)[0][3], rows(tables)[2][3]]
+    expect row[3].to_float() is some(apart) and apart < 3.0
+    expect row[6].trim_suffix("x").to_float() is some(gain) and gain > 2.0
+    expect frozen[3] == "-"
   })
 }

@@ -1,6 +1,7 @@
 // The results as text for a person to read.
 import unicode
 import ./experiment { Experiment, Method, Run }
+import ./hysteresis { Branch }
 import ./reading { Reading }
 import ./schedule { show }
 import ./statistics { Estimate }
@@ -11,6 +12,16 @@ pub fn text(experiment: Experiment, runs: [Run]) -> Text {
   var sections: List<Text> = [heading(experiment)]
   for run in runs { sections.push(readings_table(run, experiment.min_samples)) }
   sections.push(legend(experiment.min_samples))
+
+  for run in runs {
+    if memory_table(run) is some(table) { sections.push(table) }
+  }
+
+  for of_size in runs.chunks_by(run => run.grid.size) {
+    if of_size is [single, cluster] {
+      sections.push(methods_table(single, cluster, experiment.min_samples))
+    }
+  }
 
   // A transition can only be found between two temperatures with no field.
   temperatures = experiment.steps.filter(step => step.field == 0).map(step => step.temperature)
@@ -50,7 +61,6 @@ fn readings_table(run: Run, min_samples: Int) -> Text {
 }
 
 fn reading_row(reading: Reading, min_samples: Int) -> List<Text> {
-  mark = if reading.independent_samples < min_samples { "*" } else { "" }
   [
     show(reading.step.temperature),
     show(reading.step.field),
@@ -63,8 +73,13 @@ fn reading_row(reading: Reading, min_samples: Int) -> List<Text> {
     fixed(reading.domain_count, 1),
     "{fixed(100.0 * reading.largest_domain, 0)}%",
     fixed(reading.correlation_time, 1),
-    "{mark}{reading.independent_samples}",
+    marked_samples(reading, min_samples),
   ]
+}
+
+fn marked_samples(reading: Reading, min_samples: Int) -> Text {
+  mark = if reading.independent_samples < min_samples { "*" } else { "" }
+  "{mark}{reading.independent_samples}"
 }
 
 fn legend(min_samples: Int) -> Text {
@@ -75,6 +90,57 @@ fn legend(min_samples: Int) -> Text {
     * marks fewer than {min_samples} samples. Don't trust that row's errors.
 
     """
+}
+
+// Returns none if the schedule has no field sweep.
+fn memory_table(run: Run) -> Text? {
+  branches = hysteresis.branches(run.readings.map(reading => hysteresis.Point {
+    step: reading.step,
+    magnetization: reading.magnetization.value,
+  }))
+
+  if branches.is_empty() { return none }
+
+  header = ["T", "from h", "to h", "remanence", "coercive field", "loop area"]
+  "Memory of past fields, size {run.grid.size}\n"
+    + columns(header, branches.map(branch => branch_row(branch)))
+}
+
+fn branch_row(branch: Branch) -> List<Text> {
+  [
+    show(branch.temperature),
+    show(branch.from),
+    show(branch.to),
+    fixed_or_dash(branch.remanence),
+    fixed_or_dash(branch.coercive_field),
+    fixed_or_dash(branch.loop_area),
+  ]
+}
+
+fn methods_table(single: Run, cluster: Run, min_samples: Int) -> Text {
+  header = [
+    "T", "Metropolis |m|", "Wolff |m|", "errors apart", "Metropolis samples", "Wolff samples",
+    "gain",
+  ]
+  rows = List.filled_by(
+    single.readings.size,
+    at => methods_row(single.readings[at], cluster.readings[at], min_samples),
+  )
+
+  "Single flips against cluster flips, size {single.grid.size}\n" + columns(header, rows)
+}
+
+fn methods_row(single: Reading, cluster: Reading, min_samples: Int) -> List<Text> {
+  gap = single.absolute_magnetization.minus(cluster.absolute_magnetization)
+  [
+    show(single.step.temperature),
+    with_error(single.absolute_magnetization, 3),
+    with_error(cluster.absolute_magnetization, 3),
+    if gap.error > 0.0 { fixed(gap.value.abs() / gap.error, 1) } else { "-" },
+    marked_samples(single, min_samples),
+    marked_samples(cluster, min_samples),
+    "{fixed(single.correlation_time / cluster.correlation_time, 1)}x",
+  ]
 }
 
 fn transition_section(experiment: Experiment, runs: [Run], method: Method) -> Text {
@@ -131,6 +197,8 @@ fn columns(header: [Str], rows: [List<Text>]) -> Text {
 fn with_error(estimate: Estimate, places: Int) -> Text {
   "{fixed(estimate.value, places)}±{fixed(estimate.error, places)}"
 }
+
+fn fixed_or_dash(number: F64?) -> Text { number.map(known => fixed(known, 3)) else "-" }
 
 // A number that rounds to zero has no minus sign.
 fn fixed(number: F64, places: Int) -> Text {

@@ -1,0 +1,86 @@
+// The magnet's memory of past fields: how far its magnetization lags behind a field sweep.
+import ./schedule { Number, Step }
+
+pub data Point { step: Step, magnetization: F64 }
+
+// A stretch of the schedule in which the field moves one way, at one temperature.
+pub data Branch {
+  temperature: Number,
+  from: Number,
+  to: Number,
+  remanence: F64?,       // the magnetization as the field reaches zero
+  coercive_field: F64?,  // where the magnetization turns to follow the field
+  loop_area: F64?,       // if this returns to where the last branch began: the work lost per arrow
+}
+
+pub fn branches(points: [Point]) -> List<Branch> {
+  var found = List<Branch>()
+  for isotherm in points.chunks_by(point => point.step.temperature) {
+    var start = 0, previous_start: Int? = none
+    while branch_end(isotherm, start) is some(end) {
+      branch = isotherm[start..end + 1]
+      found.push(Branch {
+        temperature: isotherm[start].step.temperature,
+        from: isotherm[start].step.field,
+        to: isotherm[end].step.field,
+        remanence: remanence(branch),
+        coercive_field: coercive_field(branch),
+        loop_area: if previous_start is some(at) { loop_area(isotherm[at..end + 1]) } else { none },
+      })
+
+      (previous_start, start) = (start, end)
+    }
+  }
+
+  found
+}
+
+// The last point before the field turns back, or none if it never moves again.
+fn branch_end(points: [Point], start: Int) -> Int? {
+  var direction = 0
+  for at in start + 1..points.size {
+    move = heading(points[at - 1], points[at])
+    if move * direction < 0 { return at - 1 }
+    if move != 0 { direction = move }
+  }
+
+  if direction == 0 { none } else { points.size - 1 }
+}
+
+// 1 if the field rises from a to b, -1 if it falls, and otherwise 0.
+fn heading(a: Point, b: Point) -> Int { (b.step.field - a.step.field).units.sign() }
+
+fn Point.field(self) -> F64 { F64(@step.field) }
+
+fn remanence(branch: [Point]) -> F64? {
+  y_at_zero_x(branch, point => (point.field(), point.magnetization))
+}
+
+fn coercive_field(branch: [Point]) -> F64? {
+  y_at_zero_x(branch, point => (point.magnetization, point.field()))
+}
+
+// Interpolates y at the first place where x reaches zero, moving the same way as the field.
+fn y_at_zero_x(branch: [Point], coordinates: fn(Point) -> (F64, F64)) -> F64? {
+  direction = F64(heading(branch[0], branch[branch.size - 1]))
+  for at in 1..branch.size {
+    (x0, y0) = coordinates(branch[at - 1])
+    (x1, y1) = coordinates(branch[at])
+    if x0 * direction < 0.0 <= x1 * direction { return y0 + (y1 - y0) * x0 / (x0 - x1) }
+  }
+
+  none
+}
+
+// Returns -∮ m dh, which is positive if m lags, or none if the field doesn't end where it began.
+fn loop_area(points: [Point]) -> F64? {
+  if points[0].step.field != points[points.size - 1].step.field { return none }
+
+  var area = 0.0
+  for at in 1..points.size {
+    (a, b) = (points[at - 1], points[at])
+    area -= (a.magnetization + b.magnetization) / 2.0 * (b.field() - a.field())
+  }
+
+  area
+}
