@@ -4,6 +4,7 @@
 import cli
 import io
 import system
+import ./export
 import ./options { Options }
 import ./report
 
@@ -15,7 +16,7 @@ fn main() -> u8 {
   chosen = cli.read<Options>("magnet") catch e { return cli.report(e) }
   experiment = chosen.experiment() catch e { return complain(2, e.message) }
   runs = experiment.run() catch reason { return complain(2, report.refusal(reason)) }
-  output = report.text(experiment, runs)
+  output = if chosen.csv { export.csv(runs) } else { report.text(experiment, runs) }
   io.with_stdout(print => print(output)) catch e {
     return complain(3, "the output is incomplete: {e.text()}")
   }

@@ -1,4 +1,5 @@
 // These tests run the real main on a simulated machine.
+import csv
 import server/scenarios { run_command }
 
 fn with_tool(scene: fn()) { scenarios.run(main, autostart: false, scene) }
@@ -15,6 +16,13 @@ fn rows(text: Str) -> List<List<Text>> {
   text.lines()
     .filter(line => line.trim().get(0) is some('0'..='9'))
     .map(line => line.words().map(word => "{word}"))
+}
+
+fn number(text: Str?) -> F64 { text?.to_float() else panic("expected a number") }
+
+fn rounds_to(cell: Str?, shown: Str) -> Bool {
+  places = shown.cut('.').1?.size else 0
+  number(number(cell).to_fixed(places)) == number(shown)
 }
 
 test "a cold magnet stays in its ground state" with scenarios {
@@ -136,5 +144,49 @@ test "near the transition, cluster flips agree with single flips and give more s
     expect row[3].to_float() is some(apart) and apart < 3.0
     expect row[6].trim_suffix("x").to_float() is some(gain) and gain > 2.0
     expect frozen[3] == "-"
+  })
+}
+
+test "the CSV has the report's numbers under the right names" with scenarios {
+  with_tool(() => {
+    command = "--sizes 3,4 --method both T=3..2/1"
+    shown = rows(output(command))
+    text = output("--csv {command}")
+    var reader = csv.named_reader(text, ','), runs = List<Text>()
+    while reader.next() {
+      row = shown[runs.size]
+      cell =
+        ["size", "method", "arrows", "temperature", "field"].map(name => reader.get(name) else "")
+      runs.push(cell.join(" "))
+      for (name, column) in [
+        ("m", 2),
+        ("abs_m", 3),
+        ("energy", 4),
+        ("heat_capacity", 5),
+        ("susceptibility", 6),
+        ("binder", 7),
+      ] {
+        (value, error) = row[column].cut_text("±")
+        expect rounds_to(reader.get(name), value)
+        if error is some(digits) { expect rounds_to(reader.get("{name}_error"), digits) }
+      }
+
+      expect rounds_to(reader.get("domains"), row[8])
+      expect "{(100.0 * number(reader.get("largest_domain"))).to_fixed(0)}%" == row[9]
+      expect rounds_to(reader.get("tau"), row[10])
+      expect reader.get("samples") == row[11].trim_prefix("*")
+    }
+
+    expect runs.size == 8
+    expect runs[1..5]
+      == ["3 metropolis 9 2 0", "3 wolff 9 3 0", "3 wolff 9 2 0", "4 metropolis 16 3 0"]
+  })
+}
+
+test "a magnet with no magnetization has no Binder cumulant" with scenarios {
+  with_tool(() => {
+    command = "--shape chain --sizes 2 --couplings -1 T=0.01"
+    expect rows(output(command))[0][7] == "-"
+    expect output("--csv {command}").ends_with(",0,0,,,2,0.5,10,1\n")
   })
 }

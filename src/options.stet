@@ -30,6 +30,7 @@ pub data Options {
   // independent samples that a temperature needs, to count toward the transition
   min_samples: Positive = 100,
   seed: Int = 1,  // the same seed gives the same report
+  csv: Bool,      // print every reading as CSV, in place of the report
 }
 
 pub Options is cli.Cli {
