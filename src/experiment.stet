@@ -3,8 +3,10 @@ import parallel
 import random
 import ./conditions { Conditions, Couplings }
 import ./geometry { Grid, Share }
+import ./lattice { Lattice }
 import ./magnet { Magnet }
 import ./metropolis { Metropolis }
+import ./picture { Site }
 import ./reading { Reading, Recording }
 import ./schedule { Step }
 import ./transition { Finding, Point }
@@ -33,7 +35,13 @@ pub data Experiment {
 }
 
 // One magnet's way through the schedule, with a reading for each step.
-pub data Run { grid: Grid, method: Method, arrow_count: Size, readings: List<Reading> }
+pub data Run {
+  grid: Grid,
+  method: Method,
+  arrow_count: Size,
+  readings: List<Reading>,
+  last_sites: List<Site>,
+}
 
 // Returns a run for each size and method, or refuses before it has flipped anything.
 pub fn Experiment.run(self) -> List<Run> {
@@ -81,13 +89,21 @@ fn Experiment.conditions(self, step: Step) -> Conditions {
 fn Experiment.run_one(self, grid: Grid, method: Method) -> Run {
   proved require method is :metropolis or every step in @steps { wolff.is_valid(@conditions(step)) }
 
-  var magnet = @first_magnet(grid), rng = @stream(grid, 1 + Int(method))
+  var setup_rng = @stream(grid, 0), rng = @stream(grid, 1 + Int(method))
+  occupied = grid.choose_occupied(@vacancies, edit setup_rng)
+  var magnet = @first_magnet(grid.lattice(occupied), edit setup_rng)
   var readings = List<Reading>()
   for step in @steps {
     readings.push(@measure(method, @conditions(step), edit magnet, edit rng))
   }
 
-  Run { grid, method, arrow_count: magnet.arrow_count(), readings }
+  Run {
+    grid,
+    method,
+    arrow_count: magnet.arrow_count(),
+    readings,
+    last_sites: picture.sites(occupied, magnet.is_up),
+  }
 }
 
 // Each size has one stream of random numbers for its magnet and one for each method. So adding a
@@ -96,9 +112,8 @@ fn Experiment.stream(self, grid: Grid, purpose: Int) -> random.Rng {
   random.stream(@seed, 3 * grid.size + purpose)
 }
 
-fn Experiment.first_magnet(self, grid: Grid) -> Magnet {
-  var rng = @stream(grid, 0)
-  var magnet = Magnet(grid.lattice(grid.choose_occupied(@vacancies, edit rng)))
+fn Experiment.first_magnet(self, take lattice: Lattice, edit rng: random.Rng) -> Magnet {
+  var magnet = Magnet(lattice)
   if @start is :random {
     for arrow in 0..magnet.arrow_count() {
       if rng.chance(0.5) { magnet.flip(arrow) }

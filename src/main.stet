@@ -16,7 +16,12 @@ fn main() -> u8 {
   chosen = cli.read<Options>("magnet") catch e { return cli.report(e) }
   experiment = chosen.experiment() catch e { return complain(2, e.message) }
   runs = experiment.run() catch reason { return complain(2, report.refusal(reason)) }
-  output = if chosen.csv { export.csv(runs) } else { report.text(experiment, runs) }
+  output = if chosen.csv {
+    export.csv(runs)
+  } else {
+    report.text(experiment, runs, with_pictures: chosen.picture)
+  }
+
   io.with_stdout(print => print(output)) catch e {
     return complain(3, "the output is incomplete: {e.text()}")
   }

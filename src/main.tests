@@ -66,6 +66,7 @@ test "a bad command line is refused with its reason" with scenarios {
       ("T=1 --vacancies -0.1", "at least 0"),
       ("T=1 --couplings 1,1,1", "has 2 axes"),
       ("T=1 --couplings nan", "expected a number"),
+      ("T=1 --csv --picture", "can't be used with --csv"),
       ("T=1 --sweeps 0", "at least 1"),
       ("T=1 --warmup -1", "can't be negative"),
     ] {
@@ -188,5 +189,12 @@ test "a magnet with no magnetization has no Binder cumulant" with scenarios {
     command = "--shape chain --sizes 2 --couplings -1 T=0.01"
     expect rows(output(command))[0][7] == "-"
     expect output("--csv {command}").ends_with(",0,0,,,2,0.5,10,1\n")
+  })
+}
+
+test "the picture shows the arrows after the last step" with scenarios {
+  with_tool(() => {
+    expect output("--picture --sizes 2 T=0.1 h=-9").contains("down\n░░░░\n░░░░\n")
+    expect not output("T=0.1").contains("██")
   })
 }

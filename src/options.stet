@@ -30,8 +30,9 @@ pub data Options {
   // independent samples that a temperature needs, to count toward the transition
   min_samples: Positive = 100,
   seed: Int = 1,  // the same seed gives the same report
+  picture: Bool,  // draw the arrows as the schedule leaves them
   csv: Bool,      // print every reading as CSV, in place of the report
-}
+} where not (csv and picture), "--picture can't be used with --csv"
 
 pub Options is cli.Cli {
   schedule as "SCHEDULE",

@@ -2,16 +2,19 @@
 import unicode
 import ./experiment { Experiment, Method, Run }
 import ./hysteresis { Branch }
+import ./picture { Site }
 import ./reading { Reading }
 import ./schedule { show }
 import ./statistics { Estimate }
 import ./transition { Comparison, Finding }
 import ./wolff
 
-pub fn text(experiment: Experiment, runs: [Run]) -> Text {
+pub fn text(experiment: Experiment, runs: [Run], with_pictures: Bool) -> Text {
   var sections: List<Text> = [heading(experiment)]
   for run in runs { sections.push(readings_table(run, experiment.min_samples)) }
   sections.push(legend(experiment.min_samples))
+
+  if with_pictures { sections.extend(runs.map(run => picture_section(run))) }
 
   for run in runs {
     if memory_table(run) is some(table) { sections.push(table) }
@@ -90,6 +93,12 @@ fn legend(min_samples: Int) -> Text {
     * marks fewer than {min_samples} samples. Don't trust that row's errors.
 
     """
+}
+
+fn picture_section(run: Run) -> Text {
+  part = if run.grid.shape is :cubic { ", first layer" } else { "" }
+  "Last state, size {run.grid.size}{part}, {run.method.title}: {Site.up.glyph} up, {Site.down.glyph} down\n"
+    + picture.draw(run.grid, run.last_sites)
 }
 
 // Returns none if the schedule has no field sweep.
