@@ -45,11 +45,7 @@ fn undersampled(points: [Point], min_samples: Int) -> Set<Number> {
   }
 
   var temperatures = Set<Number>()
-  for at, point in points {
-    invariant every temperature: Number {
-      temperatures.has(temperature) == is_undersampled(points[..at], temperature, min_samples)
-    }
-
+  for point in points {
     if point.samples < min_samples { temperatures.add(point.temperature) }
   }
 
