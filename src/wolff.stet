@@ -42,7 +42,8 @@ pub fn Wolff.new(conditions: Conditions) -> Wolff {
   Wolff { bond_chances }
 }
 
-// After the warm-up, this many more sweeps find how many clusters make one.
+// After the warm-up, this many more sweeps let the magnet settle, and as many again find how many
+// clusters make a sweep. Counting the tiny ones just after a quench would make sweeps far too long.
 const pilot_sweeps = 16
 
 pub fn Wolff.warm_up(edit self, sweeps: Int, edit magnet: Magnet, edit rng: random.Rng) {
@@ -50,6 +51,7 @@ pub fn Wolff.warm_up(edit self, sweeps: Int, edit magnet: Magnet, edit rng: rand
     _ = @flip_at_least(magnet.arrow_count(), edit magnet, edit rng)
   }
 
+  _ = @flip_at_least(pilot_sweeps * magnet.arrow_count(), edit magnet, edit rng)
   clusters = @flip_at_least(pilot_sweeps * magnet.arrow_count(), edit magnet, edit rng)
   @clusters_per_sweep = clusters / pilot_sweeps
 }

@@ -1,4 +1,5 @@
 import ./exact { held_at }
+import ./geometry { Grid }
 import ./samples { Sample }
 
 // Chance alone misplaces about 0.01 of the visits.
@@ -29,6 +30,18 @@ test "a sweep flips about as many arrows as there are" {
   var rule = Wolff(held_at(temperature, 0, [1, 1, 0]))
   rule.warm_up(3, edit magnet, edit rng)
   expect rule.clusters_per_sweep == clusters
+}
+
+test "a quench with no warm-up doesn't lengthen the sweeps" {
+  grid = Grid { shape: :square, size: 64, edges: :periodic }
+  var magnet = Magnet(grid.lattice(List.filled(64 * 64, true))), rng = random.new(1)
+  for arrow in 0..64 * 64 {
+    if rng.chance(0.5) { magnet.flip(arrow) }
+  }
+
+  var rule = Wolff(held_at(1, 0, [1, 1, 0]))
+  rule.warm_up(0, edit magnet, edit rng)
+  expect rule.clusters_per_sweep == 1
 }
 
 test refusal {
