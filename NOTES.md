@@ -18,3 +18,29 @@
 5. The same command and seed give me the same report.
 6. My schedule runs in the order that I wrote it, and each step starts from the arrows that the last
    one left.
+
+## Other rules
+- Boltzmann's constant is 1. Temperatures are above 0. Numbers are exact, with at most 12 digits
+  before the point and 6 after.
+- A range visits each of its turning points, and its last stride is cut short if need be.
+- A size is at least 2, and a lattice has fewer than 2³² sites. Sizes are reported in rising order.
+  With periodic edges, size 2 joins a pair of arrows twice, except in a honeycomb.
+- Nothing else limits a run but memory: about 35 bytes for each site of each size and method, and 40
+  for each sweep of one step. Nothing is printed until the run ends.
+- The number of vacancies is the share of the sites, rounded down.
+- Both methods get the same vacancies and first arrows. Adding a size or a method doesn't change the
+  others' readings.
+- A Metropolis sweep tries as many random flips as there are arrows. A Wolff sweep flips a number of
+  clusters that comes to about as many arrows. Either makes one more move on the toss of a coin.
+- At each step, Wolff discards 32 sweeps beyond `--warmup`, to find that number of clusters.
+- Independent samples are counted for |m| and for the energy, and the lower count stands. If |m| never
+  changes, that's one sample. An energy that never changes is ignored.
+- Susceptibility comes from the variance of |m|. Domains are counted on every tenth sweep.
+- `gain` is how many times more independent samples Wolff got than Metropolis, from as many sweeps.
+- Visits to one temperature are averaged for the transition. A crossing counts only if the larger size
+  is more ordered by three errors below it, and less ordered by three errors above it. It's
+  interpolated in ln(2/3 − U), where U is the Binder cumulant.
+- Only the two largest sizes give the estimate. There's none with a negative coupling.
+- The memory table has a row for each stretch in which the field moves one way at one temperature. A
+  row has a loop area, −∮ m dh, if it returns to the field where the row before began.
+- The CSV has the readings only, without the transition or the memory table.
