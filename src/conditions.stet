@@ -22,11 +22,7 @@ pub fn Conditions.energy_change(self, more_up: Int, more_mismatched: [Int; max_a
 
 // E = -Σ J s s' - h Σ s, where an arrow s is 1 or -1. The running counts are all that it takes.
 pub fn Conditions.energy(self, magnet: Magnet) -> F64 {
-  var energy = -F64(@step.field) * F64(2 * magnet.up_count - magnet.arrow_count())
-  for axis in 0..max_axes {
-    agreement = magnet.lattice.bond_counts[axis] - 2 * magnet.mismatched[axis]
-    energy -= F64(@couplings[axis]) * F64(agreement)
-  }
-
+  var energy = -F64(@step.field) * F64(magnet.spin_sum())
+  for axis in 0..max_axes { energy -= F64(@couplings[axis]) * F64(magnet.bond_sum(axis)) }
   energy
 }

@@ -30,6 +30,37 @@ pub fn Magnet.new(take lattice: Lattice) -> Magnet {
 
 pub fn Magnet.arrow_count(self) -> Size { @is_up.size }
 
+// The s of the textbooks.
+pub spec fn spin(is_up: Bool) -> Int {
+  if is_up { 1 } else { -1 }
+}
+
+// s s' for the bond that leads from this arrow, or 0 if there's no such bond.
+pub spec fn bond_product(links: [Links], is_up: [Bool], axis: Axis, arrow: Int) -> Int {
+  own = links.get(arrow) else return 0
+  neighbor = own.ahead[axis]
+  if neighbor != arrow and is_up.get(arrow) is some(a) and is_up.get(neighbor) is some(b) {
+    spin(a) * spin(b)
+  } else {
+    0
+  }
+}
+
+// Σ s, over the arrows.
+pub fn Magnet.spin_sum(self) -> Int {
+  claim result == @is_up.sum(is_up => spin(is_up))
+
+  2 * @up_count - @arrow_count()
+}
+
+// Σ s s', over the bonds on one axis.
+pub fn Magnet.bond_sum(self, axis: Axis) -> Int {
+  claim result
+    == range_list(0, @is_up.size).sum(arrow => bond_product(@lattice.links, @is_up, axis, arrow))
+
+  @lattice.bond_counts[axis] - 2 * @mismatched[axis]
+}
+
 // How many more bonds on this axis would be mismatched if the arrow were flipped.
 pub fn Magnet.mismatch_change(self, arrow: Size, axis: Axis) -> Int {
   claim -2 <= result <= 2

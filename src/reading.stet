@@ -40,7 +40,7 @@ pub fn Recording.add(edit self, magnet: Magnet) {
   if @m.size % sweeps_per_census == 0 { @censuses.push(domains.find(magnet)) }
 
   arrows = F64(@arrow_count)
-  @m.push(F64(2 * magnet.up_count - @arrow_count) / arrows)
+  @m.push(F64(magnet.spin_sum()) / arrows)
   @energy.push(@conditions.energy(magnet) / arrows)
 }
 
