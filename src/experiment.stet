@@ -1,4 +1,6 @@
 // Runs a schedule on each size of lattice.
+part proofs/experiment
+
 import parallel
 import random
 import ./conditions { Conditions, Couplings }
@@ -8,7 +10,7 @@ import ./magnet { Magnet }
 import ./metropolis { Metropolis }
 import ./picture { Site }
 import ./reading { Reading, Recording }
-import ./schedule { Step }
+import ./schedule { Number, Step }
 import ./transition { Finding, Point }
 import ./wolff { Wolff }
 
@@ -64,13 +66,61 @@ pub fn Experiment.run(self) -> List<Run> {
 // Returns none if a coupling is negative, since magnetization then doesn't measure order. A field
 // smooths the transition away, so the steps that have one are passed over.
 pub fn Experiment.transition(self, runs: [Run], method: Method) -> Finding? {
+  claim (result is none) == @couplings.any(coupling => coupling < 0)
+  claim if result is some(finding) {
+    every temperature: Number {
+      finding.left_out.has(temperature) == falls_short(runs, method, temperature, @min_samples)
+    }
+  }
+
+  // The claims of `points` and `locate` say which readings the crossings then come from.
+  claim if result is some(finding) {
+    identical(
+      finding,
+      transition.locate(@grids.map(grid => grid.size), points(runs, method), @min_samples),
+    )
+  }
+
   if @couplings.any(coupling => coupling < 0) { return none }
 
-  var points = List<Point>()
-  for run in runs {
+  gathered = points(runs, method)
+  prove every temperature: Number {
+    transition.is_undersampled(gathered, temperature, @min_samples)
+      == falls_short(runs, method, temperature, @min_samples)
+  } by {
+    points_fall_short(runs, method, temperature, @min_samples)
+  }
+
+  transition.locate(@grids.map(grid => grid.size), gathered, @min_samples)
+}
+
+// Whether this method had too few samples at this temperature, at any size or visit with no field.
+pub spec fn falls_short(
+  runs: [Run],
+  method: Method,
+  temperature: Number,
+  min_samples: Int,
+) -> Bool {
+  any run in runs {
+    run.method == method and any reading in run.readings {
+      reading.step.temperature == temperature
+        and reading.step.field == 0
+        and reading.independent_samples < min_samples
+    }
+  }
+}
+
+fn points(runs: [Run], method: Method) -> List<Point> {
+  // Each of this method's readings with no field is there once, and nothing else is.
+  claim identical(result, runs.flat_map(run => expected_points(run, method)))
+
+  var found = List<Point>()
+  for at, run in runs {
+    invariant identical(found, runs[..at].flat_map(run => expected_points(run, method)))
+
     for reading in run.readings {
       if run.method != method or reading.step.field != 0 { continue }
-      points.push(Point {
+      found.push(Point {
         size: run.grid.size,
         temperature: reading.step.temperature,
         binder: reading.binder,
@@ -79,7 +129,17 @@ pub fn Experiment.transition(self, runs: [Run], method: Method) -> Finding? {
     }
   }
 
-  transition.locate(@grids.map(grid => grid.size), points, @min_samples)
+  found
+}
+
+spec fn expected_points(run: Run, method: Method) -> [Point] {
+  if run.method != method { return [] }
+  run.readings.filter(reading => reading.step.field == 0).map(reading => Point {
+    size: run.grid.size,
+    temperature: reading.step.temperature,
+    binder: reading.binder,
+    samples: reading.independent_samples,
+  })
 }
 
 fn Experiment.conditions(self, step: Step) -> Conditions {

@@ -1,3 +1,5 @@
+import ./samples { heating, made_up_reading, made_up_run }
+import ./schedule { Number, Step }
 import ./transition { Crossing }
 
 test fixed {
@@ -17,4 +19,37 @@ test "an estimate says when it's less sure than its error" {
   expect not conclusion(sure, false).contains("Careful")
   expect conclusion(sure, true).contains("Careful: where the vacancies fell")
   expect conclusion(Finding { ..sure, left_out: [2.3] }, false).contains("Careful: it reaches")
+}
+
+test "each method gets its own estimate, and its own list of what was left out" {
+  steps = [Number(2.6), 2.4, 2.2, 2].map(temperature => Step { temperature, field: 0 })
+  var runs = List<Run>()
+  for size in [4, 6] {
+    single = steps.map(
+      step => made_up_reading(
+        size,
+        step,
+        2.1,
+        if size == 6 and 2 < step.temperature < 2.6 { 49 } else { 50 },
+      )
+    )
+    runs.push(made_up_run(size, :metropolis, single))
+    runs.push(made_up_run(size, :wolff, steps.map(step => made_up_reading(size, step, 2.3, 50))))
+  }
+
+  report = text(Experiment { ..heating(), steps, min_samples: 50 }, runs, with_pictures: false)
+  expect report.ends_with("""
+    Transition, Metropolis
+    Sizes 4 and 6: the Binder cumulants cross at 2.100±0.024, between T = 2 and 2.6
+    Left out, with fewer than 50 independent samples: T = 2.2, 2.4
+    Estimate: Tc = 2.100±0.024, from the two largest sizes.
+    The error covers noise, but not the bias from small sizes or wide strides.
+    Careful: it reaches across temperatures that were left out, and may be far off.
+
+    Transition, Wolff
+    Sizes 4 and 6: the Binder cumulants cross at 2.300±0.020, between T = 2.2 and 2.4
+    Estimate: Tc = 2.300±0.020, from the two largest sizes.
+    The error covers noise, but not the bias from small sizes or wide strides.
+
+    """)
 }

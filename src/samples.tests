@@ -1,7 +1,11 @@
-// Small magnets for the other modules' tests.
+// Small magnets and experiments, and made-up runs, for the other modules' tests.
 import random
+import ./experiment { Experiment, Method, Run }
 import ./geometry { Edges, Grid, Shape, Share }
 import ./magnet { Magnet }
+import ./reading { Reading }
+import ./schedule { Step }
+import ./statistics { Estimate }
 
 pub data Sample {
   shape: Shape,
@@ -15,4 +19,45 @@ pub fn Sample.magnet(self) -> Magnet {
   grid = Grid { shape: @shape, size: @size, edges: @edges }
   var rng = random.new(@seed)
   Magnet.new(grid.lattice(grid.choose_occupied(Share.units(@percent_vacant * 10_000), edit rng)))
+}
+
+pub fn square(size: Int) -> Grid { Grid { shape: :square, size, edges: :periodic } }
+
+// Heats two sizes through the transition, with both methods.
+pub fn heating() -> Experiment {
+  Experiment {
+    grids: [square(4), square(6)],
+    vacancies: 0,
+    couplings: [1, 1, 0],
+    steps: [Step { temperature: 2, field: 0 }, Step { temperature: 2.5, field: 0 }],
+    methods: [:metropolis, :wolff],
+    start: :up,
+    warmup: 2,
+    sweeps: 10,
+    min_samples: 100,
+    seed: 1,
+  }
+}
+
+// A reading on made-up Binder curves, which cross at the temperature `crossing` for all sizes.
+pub fn made_up_reading(size: Int, step: Step, crossing: F64, samples: Int) -> Reading {
+  gap = 0.05 * (F64(size) * (F64(step.temperature) - crossing) / 4.0).exp()
+  zero = Estimate { value: 0.0, error: 0.0 }
+  Reading {
+    step,
+    magnetization: zero,
+    absolute_magnetization: zero,
+    energy: zero,
+    heat_capacity: zero,
+    susceptibility: zero,
+    binder: Estimate { value: 2.0 / 3.0 - gap, error: gap / 100.0 },
+    domain_count: 1.0,
+    largest_domain: 1.0,
+    correlation_time: 1.0,
+    independent_samples: samples,
+  }
+}
+
+pub fn made_up_run(size: Int, method: Method, readings: [Reading]) -> Run {
+  Run { grid: square(size), method, arrow_count: size * size, readings, last_sites: [] }
 }

@@ -1,0 +1,57 @@
+import ./samples { heating, made_up_reading, made_up_run }
+
+// Runs of `heating` whose curves cross at 2.25, with just enough samples.
+fn sound_runs(method: Method) -> List<Run> {
+  [4, 6].map(
+    size => made_up_run(
+      size,
+      method,
+      heating().steps.map(step => made_up_reading(size, step, 2.25, 100)),
+    )
+  )
+}
+
+// A run whose one reading would move the crossing if it counted.
+fn stray_run(size: Int, method: Method, step: Step, samples: Int) -> Run {
+  made_up_run(size, method, [made_up_reading(size, step, 2.1, samples)])
+}
+
+fn finding_of(runs: [Run], method: Method) -> Finding {
+  heating().transition(runs, method) else panic("no coupling is negative")
+}
+
+test "a method's readings with no field give its estimate" {
+  method = each(Method.all)
+  finding = finding_of(sound_runs(method), method)
+  expect finding.left_out.is_empty()
+  expect finding.best() is some(crossing) and crossing.temperature.value.is_near(2.25, 1e-9)
+
+  stray = stray_run(6, method, Step { temperature: 2, field: 0 }, 100)
+  expect finding_of(sound_runs(method) + [stray], method).best() != finding.best()
+}
+
+test "the other method's readings neither move an estimate nor leave a temperature out" {
+  (method, other) = each((Method.metropolis, Method.wolff), (Method.wolff, Method.metropolis))
+  stray = stray_run(6, other, Step { temperature: 2, field: 0 }, each(1, 100))
+  expect finding_of(sound_runs(method) + [stray], method) == finding_of(sound_runs(method), method)
+}
+
+test "nor do readings in a field of either sign" {
+  field = each(Number(-1), Number(-0.000001), Number(0.000001), Number(1))
+  stray = stray_run(6, :metropolis, Step { temperature: 2, field }, each(1, 100))
+  sound = sound_runs(:metropolis)
+  expect finding_of(sound + [stray], :metropolis) == finding_of(sound, :metropolis)
+}
+
+test "a temperature that's one sample short at one size is listed, and has no effect" {
+  step = Step { temperature: 2.2, field: 0 }
+  (small, large) = each((99, 100), (100, 99))
+  sound = sound_runs(:wolff)
+  runs = sound + [stray_run(4, :wolff, step, small), stray_run(6, :wolff, step, large)]
+  expect finding_of(runs, :wolff) == Finding { ..finding_of(sound, :wolff), left_out: [2.2] }
+
+  // With a lower threshold it counts.
+  lenient = Experiment { ..heating(), min_samples: 99 }.transition(runs, :wolff)
+  expect lenient?.left_out.is_empty() == true
+  expect lenient?.best() is some(crossing) and crossing.above == 2.2
+}
