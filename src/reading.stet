@@ -45,6 +45,19 @@ pub fn Recording.add(edit self, magnet: Magnet) {
 }
 
 pub fn Recording.reading(self) -> Reading {
+  claim result.step == @conditions.step
+
+  // The lower of the two counts stands, unless the energy never changed.
+  spec of_order = summarize(@m.map(m => m.abs()))
+  spec of_energy = summarize(@energy)
+  claim result.independent_samples == whole_samples(
+    if of_energy.varies {
+      min(of_order.independent, of_energy.independent)
+    } else {
+      of_order.independent
+    }
+  )
+
   absolute = @m.map(m => m.abs())
   order = summarize(absolute)
   energy = summarize(@energy)
@@ -70,8 +83,13 @@ pub fn Recording.reading(self) -> Reading {
     domain_count: mean(@censuses.map(census => F64(census.count))),
     largest_domain: mean(@censuses.map(census => F64(census.largest))) / arrows,
     correlation_time: F64(@m.size) / (2.0 * independent),
-    independent_samples: (independent + 1e-6).floor().to_int() else panic("a count of sweeps fits"),
+    independent_samples: whole_samples(independent),
   }
+}
+
+// Rounds down, but not for a rounding error, so that n independent sweeps are n samples.
+fn whole_samples(independent: F64) -> Int {
+  (independent + 1e-6).floor().to_int() else panic("a count of sweeps fits")
 }
 
 fn variance(series: [F64]) -> Estimate {

@@ -78,6 +78,52 @@ test "free arrows give many samples, though their energy never changes" {
   expect reading.independent_samples > 300
 }
 
+// Over 1,000 sweeps, noise is worth about 1,000 samples, and a single jump a few.
+type Series = noise | jump | constant
+
+fn Series.values(self, seed: Int) -> List<F64> {
+  var rng = random.new(seed)
+  List.filled_by(1000, sweep => match self {
+    :noise => rng.float()
+    :jump => F64(sweep / 500)
+    :constant => 0.5
+  })
+}
+
+fn reading_of(m: [F64], energy: [F64]) -> Reading {
+  censuses: List<Domains> = [Domains { count: 1, largest: 1 }]
+  Recording { conditions: held_at(1, 0, [1, 0, 0]), arrow_count: 1, m, energy, censuses }.reading()
+}
+
+test "a reading is undersampled if either |m| or the energy is" {
+  (m, energy, fewest, most) = each(
+    (Series.noise, Series.noise, 700, 1000),
+    (Series.noise, Series.jump, 1, 5),
+    (Series.jump, Series.noise, 1, 5),
+    (Series.noise, Series.constant, 700, 1000),
+    (Series.constant, Series.noise, 1, 1),
+  )
+
+  reading = reading_of(m.values(1), energy.values(2))
+  expect fewest <= reading.independent_samples <= most
+  expect (500.0 / reading.correlation_time).floor() == F64(reading.independent_samples)
+}
+
+test "the sign of m neither adds samples nor takes them away" {
+  noise = Series.noise.values(1)
+  reversed_once = List.filled_by(1000, at => if at < 500 { noise[at] } else { -noise[at] })
+  expect reading_of(reversed_once, noise).independent_samples > 700
+
+  turning_over = noise.map(x => if x < 0.5 { 1.0 } else { -1.0 })
+  expect reading_of(turning_over, noise).independent_samples == 1
+}
+
+test whole_samples {
+  99.99            => 99
+  99.9999999999999 => 100
+  100.9            => 100
+}
+
 test "a ring has a domain for each mismatched bond" {
   // Four free arrows have 2 such bonds on average, and one time in 8 they're one domain with none.
   reading = measure(Sample { shape: :chain, size: 4 }, held_at(1, 0, [0, 0, 0]), 40_000, 1)
