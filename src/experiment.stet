@@ -5,7 +5,6 @@ import parallel
 import random
 import ./conditions { Conditions, Couplings }
 import ./geometry { Grid, Share }
-import ./lattice { Lattice }
 import ./magnet { Magnet }
 import ./metropolis { Metropolis }
 import ./picture { Site }
@@ -149,9 +148,13 @@ fn Experiment.conditions(self, step: Step) -> Conditions {
 fn Experiment.run_one(self, grid: Grid, method: Method) -> Run {
   proved require method is :metropolis or every step in @steps { wolff.is_valid(@conditions(step)) }
 
-  var setup_rng = @stream(grid, 0), rng = @stream(grid, 1 + Int(method))
-  occupied = grid.choose_occupied(@vacancies, edit setup_rng)
-  var magnet = @first_magnet(grid.lattice(occupied), edit setup_rng)
+  // Whatever the method, it starts from the same magnet.
+  claim before Experiment.measure(magnet: given) {
+    Experiment.measure called or given == @prepare(grid).magnet
+  }
+
+  specimen = @prepare(grid)
+  var magnet = take specimen.magnet, rng = @stream(grid, 1 + Int(method))
   var readings = List<Reading>()
   for step in @steps {
     readings.push(@measure(method, @conditions(step), edit magnet, edit rng))
@@ -162,25 +165,31 @@ fn Experiment.run_one(self, grid: Grid, method: Method) -> Run {
     method,
     arrow_count: magnet.arrow_count(),
     readings,
-    last_sites: picture.sites(occupied, magnet.is_up),
+    last_sites: picture.sites(specimen.occupied, magnet.is_up),
   }
 }
 
 // Each size has one stream of random numbers for its magnet and one for each method. So adding a
-// size or a method doesn't change the others' results, and both methods get the same vacancies.
+// size or a method doesn't change the others' results.
 fn Experiment.stream(self, grid: Grid, purpose: Int) -> random.Rng {
   random.stream(@seed, 3 * grid.size + purpose)
 }
 
-fn Experiment.first_magnet(self, take lattice: Lattice, edit rng: random.Rng) -> Magnet {
-  var magnet = Magnet(lattice)
+// A magnet before its first step, and which of the grid's sites its arrows are on.
+data Specimen { occupied: List<Bool>, magnet: Magnet }
+
+// This isn't told the method, so that both get the same vacancies and first arrows.
+fn Experiment.prepare(self, grid: Grid) -> Specimen {
+  var rng = @stream(grid, 0)
+  occupied = grid.choose_occupied(@vacancies, edit rng)
+  var magnet = Magnet(grid.lattice(occupied))
   if @start is :random {
     for arrow in 0..magnet.arrow_count() {
       if rng.chance(0.5) { magnet.flip(arrow) }
     }
   }
 
-  magnet
+  Specimen { occupied, magnet }
 }
 
 fn Experiment.measure(

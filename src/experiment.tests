@@ -1,4 +1,4 @@
-import ./samples { heating, made_up_reading, made_up_run }
+import ./samples { heating, made_up_reading, made_up_run, square }
 
 // Runs of `heating` whose curves cross at 2.25, with just enough samples.
 fn sound_runs(method: Method) -> List<Run> {
@@ -54,4 +54,29 @@ test "a temperature that's one sample short at one size is listed, and has no ef
   lenient = Experiment { ..heating(), min_samples: 99 }.transition(runs, :wolff)
   expect lenient?.left_out.is_empty() == true
   expect lenient?.best() is some(crossing) and crossing.above == 2.2
+}
+
+fn vacant_sites(run: Run) -> List<Bool> { run.last_sites.map(site => site is :vacant) }
+
+test "both methods get the same vacancies" (seed: Int, start: Start) {
+  runs = Experiment { ..heating(), vacancies: 0.25, start, seed }.run()
+  [small_single, small_cluster, large_single, large_cluster] = runs else panic("expected four runs")
+  expect vacant_sites(small_single) == vacant_sites(small_cluster)
+  expect vacant_sites(large_single) == vacant_sites(large_cluster)
+  expect vacant_sites(large_single).count(is_vacant => is_vacant) == 9
+}
+
+test "a magnet starts all up or at random, and the seed decides where its vacancies are" {
+  diluted = Experiment { ..heating(), vacancies: 0.25 }
+  ordered = diluted.prepare(square(64))
+  expect ordered.magnet.up_count == 3072
+
+  disordered = Experiment { ..diluted, start: :random }.prepare(square(64))
+  expect disordered.occupied == ordered.occupied
+  expect (disordered.magnet.up_count - 1536).abs() < 100
+  expect disordered.magnet.bond_sum(0).abs() < 200
+
+  // Each half of the lattice has about half of the vacancies.
+  expect (ordered.occupied[..2048].count(is_occupied => not is_occupied) - 512).abs() < 50
+  expect Experiment { ..diluted, seed: 2 }.prepare(square(64)).occupied != ordered.occupied
 }
