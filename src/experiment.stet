@@ -50,16 +50,28 @@ pub fn Experiment.run(self) -> List<Run> {
     == (@methods.has(:wolff)
       and (@steps.any(step => step.field != 0) or @couplings.any(coupling => coupling < 0)))
 
+  // Each size is run with each method, and each run reads the schedule's steps in order.
+  claim if succeeds {
+    result.map(run => (run.grid, run.method))
+      == @grids.flat_map(grid => @methods.map(method => (grid, method)))
+  }
+
+  claim if succeeds {
+    every run in result { run.readings.map(reading => reading.step) == @steps }
+  }
+
   if @methods.has(:wolff) {
     for step in @steps {
       if wolff.refusal(@conditions(step)) is some(reason) { fail reason }
     }
+
+    // There's at least one step, so the couplings have been checked.
+    prove wolff.is_valid(@conditions(@steps[0]))
+    prove not @couplings.any(coupling => coupling < 0)
   }
 
-  var runs = List<Run>()
-  by_size = parallel.map(@grids, grid => parallel.map(@methods, method => @run_one(grid, method)))
-  for of_size in take by_size { runs.append(of_size) }
-  runs
+  pairs = @grids.flat_map(grid => @methods.map(method => (grid, method)))
+  parallel.filled_by(pairs.size, at => @run_one(pairs[at].0, pairs[at].1))
 }
 
 // Returns none if a coupling is negative, since magnetization then doesn't measure order. A field
@@ -147,6 +159,8 @@ fn Experiment.conditions(self, step: Step) -> Conditions {
 
 fn Experiment.run_one(self, grid: Grid, method: Method) -> Run {
   proved require method is :metropolis or every step in @steps { wolff.is_valid(@conditions(step)) }
+  claim result.grid == grid and result.method == method
+  claim result.readings.map(reading => reading.step) == @steps
 
   // Whatever the method, it starts from the same magnet.
   claim before Experiment.measure(magnet: given) {
@@ -200,6 +214,10 @@ fn Experiment.measure(
   edit rng: random.Rng,
 ) -> Reading {
   proved require method is :metropolis or wolff.is_valid(conditions)
+  claim result.step == conditions.step
+
+  // A reading comes from the kind of flip that it's reported under.
+  claim if method is :metropolis { Wolff.new never called } else { Metropolis.new never called }
 
   var recording = Recording(conditions, magnet.arrow_count())
   match method {

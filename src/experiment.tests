@@ -80,3 +80,38 @@ test "a magnet starts all up or at random, and the seed decides where its vacanc
   expect (ordered.occupied[..2048].count(is_occupied => not is_occupied) - 512).abs() < 50
   expect Experiment { ..diluted, seed: 2 }.prepare(square(64)).occupied != ordered.occupied
 }
+
+// Near zero temperature, a strong field turns every arrow, and then they stay as they are.
+test "a schedule's steps run in order, each from the arrows that the last one left" (
+  pushes: List<Bool?>,
+) {
+  var steps: List<Step> = [Step { temperature: 0.01, field: 0 }], expected: List<F64> = [1.0]
+  for push in pushes.first_items(8) {
+    field = if push is some(is_up) {
+      if is_up { 5 } else { -5 }
+    } else {
+      0
+    }
+
+    steps.push(Step { temperature: 0.01, field: Number(field) })
+    expected.push(if field == 0 { expected[expected.size - 1] } else { F64(field.sign()) })
+  }
+
+  for run in Experiment { ..heating(), steps, methods: [:metropolis], warmup: 30 }.run() {
+    expect run.readings.map(reading => reading.magnetization.value) == expected
+  }
+}
+
+test "the warm-up is run, and isn't measured" {
+  quench = Experiment {
+    ..heating(),
+    grids: [square(32)],
+    start: :random,
+    methods: [:metropolis],
+    steps: [Step { temperature: 0.01, field: 5 }],
+    sweeps: 1,
+  }
+
+  expect Experiment { ..quench, warmup: 0 }.run()[0].readings[0].magnetization.value < 0.8
+  expect Experiment { ..quench, warmup: 30 }.run()[0].readings[0].magnetization.value == 1.0
+}
