@@ -162,13 +162,18 @@ fn Experiment.run_one(self, grid: Grid, method: Method) -> Run {
   claim result.grid == grid and result.method == method
   claim result.readings.map(reading => reading.step) == @steps
 
+  // The first flips draw on this size and method's own stream.
+  claim before Experiment.measure(rng: given) {
+    Experiment.measure called or identical(given, @stream(grid, method))
+  }
+
   // Whatever the method, it starts from the same magnet.
   claim before Experiment.measure(magnet: given) {
     Experiment.measure called or given == @prepare(grid).magnet
   }
 
   specimen = @prepare(grid)
-  var magnet = take specimen.magnet, rng = @stream(grid, 1 + Int(method))
+  var magnet = take specimen.magnet, rng = @stream(grid, method)
   var readings = List<Reading>()
   for step in @steps {
     readings.push(@measure(method, @conditions(step), edit magnet, edit rng))
@@ -185,7 +190,8 @@ fn Experiment.run_one(self, grid: Grid, method: Method) -> Run {
 
 // Each size has one stream of random numbers for its magnet and one for each method. So adding a
 // size or a method doesn't change the others' results.
-fn Experiment.stream(self, grid: Grid, purpose: Int) -> random.Rng {
+fn Experiment.stream(self, grid: Grid, method: Method?) -> random.Rng {
+  purpose = if method is some(chosen) { 1 + Int(chosen) } else { 0 }
   random.stream(@seed, 3 * grid.size + purpose)
 }
 
@@ -194,7 +200,7 @@ data Specimen { occupied: List<Bool>, magnet: Magnet }
 
 // This isn't told the method, so that both get the same vacancies and first arrows.
 fn Experiment.prepare(self, grid: Grid) -> Specimen {
-  var rng = @stream(grid, 0)
+  var rng = @stream(grid, method: none)
   occupied = grid.choose_occupied(@vacancies, edit rng)
   var magnet = Magnet(grid.lattice(occupied))
   if @start is :random {

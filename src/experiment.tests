@@ -81,6 +81,28 @@ test "a magnet starts all up or at random, and the seed decides where its vacanc
   expect Experiment { ..diluted, seed: 2 }.prepare(square(64)).occupied != ordered.occupied
 }
 
+test "a run repeats exactly, whatever other sizes and methods there are" (seed: Int, start: Start) {
+  whole = Experiment { ..heating(), vacancies: 0.2, start, seed }
+  for run in whole.run() {
+    expect Experiment { ..whole, grids: [run.grid], methods: [run.method] }.run() == [run]
+  }
+}
+
+// The errors of a crossing, and of the gap between the methods, take their runs to be independent.
+test "no two sizes, methods or seeds share their random numbers" {
+  var first_draws = Set<Int>()
+  for seed in -2..=2 {
+    for size in 2..10 {
+      experiment = Experiment { ..heating(), seed }
+      var rngs: List<random.Rng> = [experiment.stream(square(size), none)]
+      for method in Method.all { rngs.push(experiment.stream(square(size), method)) }
+      for edit rng in rngs { first_draws.add(rng.below(1 << 60)) }
+    }
+  }
+
+  expect first_draws.size == 5 * 8 * 3
+}
+
 // Near zero temperature, a strong field turns every arrow, and then they stay as they are.
 test "a schedule's steps run in order, each from the arrows that the last one left" (
   pushes: List<Bool?>,
