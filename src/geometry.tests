@@ -1,3 +1,5 @@
+import ./space { position }
+
 fn full(shape: Shape, size: Side, edges: Edges) -> Lattice {
   grid = Grid { shape, size, edges }
   grid.lattice(List.filled(grid.site_count(), true))
@@ -8,18 +10,6 @@ fn neighbors(joined: Lattice, arrow: Int) -> List<Int> {
   (links.ahead.map(to => Int(to)) + links.behind.map(to => Int(to)))
     .filter(to => to != arrow)
     .sorted()
-}
-
-// Where a site is in space, if each bond is one unit long.
-fn position(shape: Shape, size: Int, site: Int) -> [F64; 3] {
-  cell = if shape is :honeycomb { site / 2 } else { site }
-  (x, y, z) = (F64(cell % size), F64(cell / size % size), F64(cell / size / size))
-  root3 = F64(3).sqrt()
-  match shape {
-    :chain | :square | :cubic => [x, y, z]
-    :triangular => [x - y / 2.0, y * root3 / 2.0, 0.0]
-    :honeycomb => [root3 * (x + y / 2.0 + F64(site % 2) / 2.0), 1.5 * y + F64(site % 2) / 2.0, 0.0]
-  }
 }
 
 type SmallSide = Int where 2 <= it <= 4
@@ -51,6 +41,13 @@ test "neighbors are the arrows that are one unit apart" (
 
     expect neighbors(joined, arrow) == near
   }
+}
+
+test "each bond is on the axis that it points along, across edges and around vacancies" (seed: u8) {
+  grid = Grid { shape: each(Shape.all), size: each(2, 3, 4), edges: each(Edges.all) }
+  var rng = random.new(seed)
+  occupied = grid.choose_occupied(Share.units(100_000 * (Int(seed) % 6)), edit rng)
+  expect grid.lattice(occupied) == space.lattice_of(grid, occupied)
 }
 
 test "with periodic edges, every arrow has the same number of neighbors" {
