@@ -34,13 +34,17 @@ pub fn Metropolis.sweep(self, edit magnet: Magnet, edit rng: random.Rng) {
   arrow_count = magnet.arrow_count()
   for _ in 0..arrow_count + rng.below(2) {
     arrow = rng.below(arrow_count)
-    case = case_of(
-      magnet.is_up[arrow],
-      magnet.mismatch_change(arrow, 0),
-      magnet.mismatch_change(arrow, 1),
-      magnet.mismatch_change(arrow, 2),
-    )
-
-    if rng.float() < @chances[case] { magnet.flip(arrow) }
+    if rng.float() < @chance(magnet, arrow) { magnet.flip(arrow) }
   }
+}
+
+fn Metropolis.chance(self, magnet: Magnet, arrow: Size) -> F64 {
+  case = case_of(
+    magnet.is_up[arrow],
+    magnet.mismatch_change(arrow, 0),
+    magnet.mismatch_change(arrow, 1),
+    magnet.mismatch_change(arrow, 2),
+  )
+
+  @chances[case]
 }

@@ -1,5 +1,6 @@
 import ./exact { held_at }
 import ./samples { Sample }
+import ./schedule { Number }
 
 // Chance alone misplaces about 0.01 of the visits.
 test "single flips visit each state as often as Boltzmann says" {
@@ -20,4 +21,24 @@ test "single flips visit each state as often as Boltzmann says" {
   }
 
   expect exact.misplaced_share(visits, exact.probabilities(magnet, conditions)) < 0.02
+}
+
+test "a flip's chance is min(1, exp(-ΔE / T)), for the energies before and after it" (
+  sample: Sample,
+  flips: List<u8>,
+  field: i8,
+  couplings: [i8; 3],
+) {
+  var magnet = Sample { ..sample, size: min(sample.size, 3) }.magnet()
+  conditions =
+    held_at(50, Number(field), [Number(couplings[0]), Number(couplings[1]), Number(couplings[2])])
+  rule = Metropolis(conditions)
+  for flip in flips {
+    arrow = Int(flip) % magnet.arrow_count()
+    chance = rule.chance(magnet, arrow)
+    before = exact.energy(magnet, conditions, exact.state_of(magnet))
+    magnet.flip(arrow)
+    after = exact.energy(magnet, conditions, exact.state_of(magnet))
+    expect (chance / min(((before - after) / 50.0).exp(), 1.0)).is_near(1.0, 1e-12)
+  }
 }

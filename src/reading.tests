@@ -15,51 +15,13 @@ fn measure(sample: Sample, conditions: Conditions, sweeps: Int, seed: Int) -> Re
   recording.reading()
 }
 
-fn estimates(reading: Reading) -> List<Estimate> {
-  [
-    reading.magnetization,
-    reading.absolute_magnetization,
-    reading.energy,
-    reading.heat_capacity,
-    reading.susceptibility,
-    reading.binder else panic("m wasn't always 0"),
-  ]
-}
-
-// The textbook's formulas, in the order of `estimates`.
-fn exact_values(magnet: Magnet, conditions: Conditions) -> List<F64> {
-  n = F64(magnet.arrow_count())
-  t = F64(conditions.step.temperature)
-  var m1 = 0.0, abs1 = 0.0, m2 = 0.0, m4 = 0.0, e1 = 0.0, e2 = 0.0
-  for state, p in exact.probabilities(magnet, conditions) {
-    var m = 0.0
-    for arrow in 0..magnet.arrow_count() { m += exact.spin(state, arrow) }
-    e = exact.energy(magnet, conditions, state)
-    m1 += p * m
-    abs1 += p * m.abs()
-    m2 += p * m * m
-    m4 += p * m * m * m * m
-    e1 += p * e
-    e2 += p * e * e
-  }
-
-  [
-    m1 / n,
-    abs1 / n,
-    e1 / n,
-    (e2 - e1 * e1) / (n * t * t),
-    (m2 - abs1 * abs1) / (n * t),
-    1.0 - m4 / (3.0 * m2 * m2),
-  ]
-}
-
 test "over many seeds, each quantity misses its exact value by about its error" {
   sample = Sample { shape: :square, size: 3, percent_vacant: 12 }
   conditions = held_at(2.5, 0.2, [1, 0.7, 0])
-  expected = exact_values(sample.magnet(), conditions)
+  expected = exact.averages(sample.magnet(), conditions)
   var squared_misses = [0.0; 6]
   for seed in 0..50 {
-    for at, estimate in estimates(measure(sample, conditions, 2000, seed)) {
+    for at, estimate in exact.estimates(measure(sample, conditions, 2000, seed)) {
       squared_misses[at] += ((estimate.value - expected[at]) / estimate.error).powi(2)
     }
   }
