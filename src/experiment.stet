@@ -225,6 +225,14 @@ fn Experiment.measure(
   // A reading comes from the kind of flip that it's reported under.
   claim if method is :metropolis { Wolff.new never called } else { Metropolis.new never called }
 
+  // It warms up and measures for as long as it was asked to.
+  claim Recording.add.calls.size == @sweeps
+  claim if method is :metropolis {
+    Metropolis.sweep.calls.size == @warmup + @sweeps
+  } else {
+    Wolff.warm_up(sweeps: @warmup) called and Wolff.sweep.calls.size == @sweeps
+  }
+
   var recording = Recording(conditions, magnet.arrow_count())
   match method {
     :metropolis => {

@@ -81,6 +81,19 @@ test "a magnet starts all up or at random, and the seed decides where its vacanc
   expect Experiment { ..diluted, seed: 2 }.prepare(square(64)).occupied != ordered.occupied
 }
 
+test "a random start can turn any arrow" {
+  var was_down = [false; 4]
+  for seed in 0..20 {
+    for arrow, is_up in Experiment { ..heating(), start: :random, seed }.prepare(
+      square(2)
+    ).magnet.is_up {
+      if not is_up { was_down[arrow] = true }
+    }
+  }
+
+  expect was_down == [true; 4]
+}
+
 test "a run repeats exactly, whatever other sizes and methods there are" (seed: Int, start: Start) {
   whole = Experiment { ..heating(), vacancies: 0.2, start, seed }
   for run in whole.run() {

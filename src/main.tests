@@ -52,6 +52,21 @@ test "a seed repeats its report, and another size doesn't disturb it" with scena
   })
 }
 
+test "the report says what was run, with each option as it was given" with scenarios {
+  with_tool(() => {
+    lattice = "--shape cubic --edges open --couplings 1,0.5,-2 --vacancies 0.25"
+    text = output("{lattice} --start random --seed -7 --min-samples 3 --picture T=2")
+    expect text.lines()[..4] == [
+      "Ising model: cubic lattice, open edges, couplings 1,0.5,-2, vacancies 0.25",
+      "Start random, seed -7. Each step discards 5 sweeps and measures 20.",
+      "",
+      "Size 4, 48 arrows, Metropolis",
+    ]
+    expect text.contains("* marks fewer than 3 samples")
+    expect text.contains("Last state, size 4, first layer, Metropolis")
+  })
+}
+
 test "a bad command line is refused with its reason" with scenarios {
   with_tool(() => {
     for (arguments, reason) in [
@@ -196,5 +211,25 @@ test "the picture shows the arrows after the last step" with scenarios {
   with_tool(() => {
     expect output("--picture --sizes 2 T=0.1 h=-9").contains("down\n░░░░\n░░░░\n")
     expect not output("T=0.1").contains("██")
+  })
+}
+
+test "the most extreme numbers that are accepted give a report with no NaN or infinity"
+    with scenarios {
+  huge = "999999999999.999999"
+  (temperature, coupling) = (each("0.000001", huge), each("0", "0.000001", huge))
+  with_tool(() => {
+    for arguments in [
+      "--method both --couplings {coupling} T={temperature} T=1",
+      "--couplings -{coupling} T={temperature},h={huge}..-{huge}..{huge}/{huge}",
+    ] {
+      for options in [
+        "--sizes 2,3 --start random --min-samples 1",
+        "--vacancies 0.999999 --sweeps 1 --csv",
+      ] {
+        text = output("{options} {arguments}").lower_ascii()
+        expect not text.contains("inf") and not text.contains("nan")
+      }
+    }
   })
 }

@@ -31,6 +31,8 @@ pub fn Metropolis.new(conditions: Conditions) -> Metropolis {
 // Tries as many flips as there are arrows, and one more on the toss of a coin. Without that, if
 // every flip were accepted, a sweep might never change the up count from even to odd.
 pub fn Metropolis.sweep(self, edit magnet: Magnet, edit rng: random.Rng) {
+  claim (old magnet).arrow_count() <= Metropolis.chance.calls.size <= (old magnet).arrow_count() + 1
+
   arrow_count = magnet.arrow_count()
   for _ in 0..arrow_count + rng.below(2) {
     arrow = rng.below(arrow_count)

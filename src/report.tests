@@ -17,6 +17,7 @@ test "an estimate says when it's less sure than its error" {
 
   expect conclusion(sure, false).starts_with("Estimate: Tc = 2.400±0.030")
   expect not conclusion(sure, false).contains("Careful")
+  expect conclusion(sure, true).starts_with(conclusion(sure, false))
   expect conclusion(sure, true).contains("Careful: where the vacancies fell")
   expect conclusion(Finding { ..sure, left_out: [2.3] }, false).contains("Careful: it reaches")
 }
@@ -52,4 +53,46 @@ test "each method gets its own estimate, and its own list of what was left out" 
     The error covers noise, but not the bias from small sizes or wide strides.
 
     """)
+}
+
+test "a reading is marked just if it has fewer samples than the threshold that was chosen" {
+  readings = [49, 50].map(samples => made_up_reading(4, heating().steps[0], 2.25, samples))
+  runs = Method.all.map(method => made_up_run(4, method, readings))
+  report = text(Experiment { ..heating(), min_samples: 50 }, runs, with_pictures: false)
+
+  // Each is in its method's table, and in the table that compares the two.
+  expect (report.count("*49"), report.count("*50")) == (4, 0)
+  expect report.contains("* marks fewer than 50 samples")
+}
+
+test "the methods are compared by their joint error and their correlation times" {
+  base = made_up_reading(4, heating().steps[0], 2.25, 100)
+  single = Reading {
+    ..base,
+    absolute_magnetization: Estimate { value: 0.6, error: 0.04 },
+    correlation_time: 12.0,
+    independent_samples: 25,
+  }
+
+  cluster = Reading {
+    ..base,
+    absolute_magnetization: Estimate { value: 0.7, error: 0.03 },
+    correlation_time: 1.5,
+    independent_samples: 200,
+  }
+
+  expect methods_row(single, cluster, 100).join(" ") == "2 0.600±0.040 0.700±0.030 2.0 *25 200 8.0x"
+}
+
+test "sizes that don't cross give no estimate" {
+  steps = heating().steps
+  runs = [4, 6].map(
+    size => made_up_run(size, :wolff, steps.map(step => made_up_reading(size, step, 3.0, 100)))
+  )
+  expect transition_section(heating(), runs, :wolff) == """
+    Transition, Wolff
+    Sizes 4 and 6: the Binder cumulants don't clearly cross
+    No estimate. If there's a transition, try more sweeps or other temperatures.
+
+    """
 }

@@ -26,6 +26,9 @@ test "a mistake is named" {
     ("T=warm", Problem.bad_number),
     ("T=1.0000001", Problem.bad_number),
     ("T=1..9000000000000/9000000000000", Problem.bad_number),
+    ("T=1000000000000", Problem.bad_number),
+    ("T=1,h=-1000000000000", Problem.bad_number),
+    ("T=1..2/fine", Problem.bad_number),
     ("T=1...5/1", Problem.bad_number),
     ("T=1..2", Problem.no_stride),
     ("T=1/2", Problem.no_range),

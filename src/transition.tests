@@ -77,14 +77,36 @@ test "noise isn't taken for a crossing" {
   expect crossing_for([9.0, 0.0, -9.0])?.temperature.value == 2.0
 }
 
+test "a crossing needs more than three errors on each side" {
+  expect crossing_for([3.01, -3.01]) is not none
+  expect crossing_for([2.99, -9.0]) is none
+  expect crossing_for([9.0, -2.99]) is none
+}
+
+test "the visits to a temperature are averaged" {
+  visits = [0.4, 0.6].map(value => Point { ..ideal(8, 2), binder: Estimate { value, error: 0.02 } })
+  found = disorder(visits + [ideal(16, 2)], 8) else panic("no disorder")
+  expect found.value.is_near((1.0 / 6.0).ln(), 1e-9)
+  expect found.error.is_near(6.0 * 0.02 / F64(2).sqrt(), 1e-9)
+}
+
 test "several changes of sign widen the error" {
   crossing = crossing_for([9.0, 1.0, -1.0, 1.0, -1.0, -9.0]) else panic("no crossing")
   expect crossing.temperature.value == 3.5
   expect 1.0 < crossing.temperature.error < 1.1
+
+  // The less sure of the outer changes counts: here the first, which is on a single lead.
+  uneven = crossing_for([9.0, 0.0, 1.0, -1.0, -9.0]) else panic("no crossing")
+  expect uneven.temperature.error.is_near((1.0 / 4.5).hypot(0.75), 1e-9)
 }
 
 test "a frozen magnet, or one with no magnetization, says nothing about order" {
   frozen = Estimate { value: 1.0 - 1.0 / 3.0, error: 0.0 }
   expect disorder([Point { ..ideal(8, 1), binder: frozen }], 8) is none
   expect disorder([Point { ..ideal(8, 1), binder: none }], 8) is none
+
+  // Either sign is enough: a cumulant of 2/3, or one that never varied.
+  for binder in [Estimate { value: 2.0 / 3.0, error: 0.01 }, Estimate { value: 0.5, error: 0.0 }] {
+    expect disorder([Point { ..ideal(8, 1), binder }], 8) is none
+  }
 }

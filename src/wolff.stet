@@ -26,7 +26,7 @@ pub fn refusal(conditions: Conditions) -> Refusal? {
 
 pub type Wolff {
   bond_chances: [F64; max_axes],
-  clusters_per_sweep: Int = 1,
+  clusters_per_sweep: Int where 1 <= it = 1,
   frontier: List<u32> = [],  // kept between clusters, to save allocating it
 }
 
@@ -47,6 +47,8 @@ pub fn Wolff.new(conditions: Conditions) -> Wolff {
 const pilot_sweeps = 16
 
 pub fn Wolff.warm_up(edit self, sweeps: Int, edit magnet: Magnet, edit rng: random.Rng) {
+  claim Wolff.flip_at_least.calls.size >= sweeps
+
   for _ in 0..sweeps {
     _ = @flip_at_least(magnet.arrow_count(), edit magnet, edit rng)
   }
@@ -60,6 +62,8 @@ pub fn Wolff.warm_up(edit self, sweeps: Int, edit magnet: Magnet, edit rng: rand
 // stopping at a number of arrows would tend to stop after a large cluster, and bias the sample. The
 // coin is there for the same reason as in a Metropolis sweep.
 pub fn Wolff.sweep(edit self, edit magnet: Magnet, edit rng: random.Rng) {
+  claim old @clusters_per_sweep <= Wolff.flip_cluster.calls.size <= old @clusters_per_sweep + 1
+
   for _ in 0..@clusters_per_sweep + rng.below(2) { _ = @flip_cluster(edit magnet, edit rng) }
 }
 
