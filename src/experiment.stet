@@ -67,7 +67,6 @@ pub fn Experiment.run(self) -> List<Run> {
 
     // There's at least one step, so the couplings have been checked.
     prove wolff.is_valid(@conditions(@steps[0]))
-    prove not @couplings.any(coupling => coupling < 0)
   }
 
   pairs = @grids.flat_map(grid => @methods.map(method => (grid, method)))
