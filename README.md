@@ -45,19 +45,40 @@ two may be a range, as in `FROM..TO/STRIDE`, with more turning points if you lik
 - Each size has one random placing of vacancies. Compare seeds to see how much that matters.
 
 ## What's proved and what's tested
-**Proved:**
-- The running counts of up arrows and mismatched bonds always equal a full recount over the lattice's
-  bonds. That those are the right bonds for each shape is only tested.
+**Proved,** for runs that finish:
+- The running counts of up arrows and mismatched bonds, and the number of bonds on each axis, always
+  equal a full recount. So do the sums Σ s and Σ s s′ that give the magnetization and the energy. That
+  the bonds are the right ones for each shape, and the floating-point arithmetic on those sums, are
+  only tested.
 - An experiment is refused exactly when it asks for cluster flips and has a field at some step or a
   negative coupling, and cluster flips are never set up under such conditions. Reading the command
   line is only tested.
-- Of the readings that the transition estimate is given, it lists exactly the temperatures where one
-  has too few samples, and its crossings are those of the other temperatures alone. Counting the
-  samples, gathering the readings and finding a crossing are only tested.
+- A method's transition estimate leaves out, and lists, exactly the temperatures at which one of that
+  method's readings with no field has fewer than `--min-samples` samples. Its crossings come from that
+  method's readings with no field at the other temperatures, and from no others. Finding a crossing
+  among them, and printing the result, are only tested.
+- A reading's sample count comes from the lower of the counts for |m| and the energy, or from |m|
+  alone if the energy is found never to change. Recording those two series, estimating their counts
+  and rounding down are only tested.
+- Each size is run with each method, and has one reading for each step, in the schedule's order. A
+  step uses only the kind of flip that it's reported under, is given the warm-up that was asked for,
+  and records as many sweeps as were asked for. Reading the schedule, and that a step starts from the
+  arrows that the last one left, are only tested.
+- At each size, both methods start from the same magnet, with the same bonds and first arrows. That
+  it has the vacancies and the start that were asked for is only tested.
 
-**Tested:** both kinds of flip against the exact probabilities of small magnets; single flips'
-averages and errors against exact values, over many seeds; the transitions in the table above, and
-Onsager's solution; domains, field loops, schedules and the output; and that a seed repeats its report.
+**Checked by the compiler:** nothing reads the clock or the system's random numbers, and only
+src/main.stet does input or output.
 
-**Checked at run time:** the range of each number on the command line, and any index or sum that the
-compiler couldn't prove safe.
+**Tested:**
+- That the flips give Boltzmann averages isn't proved. Both kinds are tested against the exact
+  probabilities of small magnets, and from the options to the exact averages for every shape and kind
+  of edge, with vacancies. Single flips' chances are tested against the exact change in energy, and
+  their errors against the scatter over many seeds.
+- Each shape's bonds, axis by axis, against a model of where its sites are in space.
+- The transitions in the table above, and Onsager's solution.
+- That a seed repeats its report, and that other sizes and methods don't change a run.
+- Domains, field loops, schedules and the output.
+
+**Checked at run time:** the range of each number on the command line, that a Wolff sweep has at least
+one cluster, and any index or sum that the compiler couldn't prove safe.
