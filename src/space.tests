@@ -1,6 +1,5 @@
 // The lattices worked out from where their sites are in space, without `geometry`'s numbering of
 // neighbors.
-import arrays
 import ./geometry { Grid, Shape }
 import ./lattice { Lattice }
 
@@ -32,13 +31,11 @@ fn directions(shape: Shape) -> List<[F64; 3]> {
 fn origins(grid: Grid) -> List<[F64; 3]> {
   // These are the cells of a lattice of size 2, spread out to this one's size.
   copies = if grid.edges is :open { 1 } else { 1 << grid.shape.dimensions }
-  List.filled_by(
-    copies,
-    cell => arrays.map(
-      position(grid.shape, 2, cell * grid.shape.sites_per_cell),
-      x => x * F64(grid.size),
-    ),
-  )
+  side = F64(grid.size)
+  List.filled_by(copies, cell => {
+    corner = position(grid.shape, 2, cell * grid.shape.sites_per_cell)
+    [side * corner[0], side * corner[1], side * corner[2]]
+  })
 }
 
 // Joins each arrow to the one that's a bond away along each axis, if there is one.
