@@ -65,6 +65,11 @@ pub fn Magnet.bond_sum(self, axis: Axis) -> Int {
 pub fn Magnet.mismatch_change(self, arrow: Size, axis: Axis) -> Int {
   claim -2 <= result <= 2
 
+  spec flipped = @is_up.with_item_at(arrow, not @is_up[arrow])
+  claim result == recount(@lattice.links, flipped, axis) - @mismatched[axis] by {
+    flip_changes_two_bonds(@lattice.links, @is_up, flipped, arrow, axis)
+  }
+
   links = @lattice.links[arrow]
   bond_change(@is_up, arrow, links.ahead[axis]) + bond_change(@is_up, arrow, links.behind[axis])
 }
@@ -79,17 +84,12 @@ pub fn Magnet.flip(edit self, arrow: Size) {
   claim @is_up == (old @is_up).with_item_at(arrow, not (old @is_up)[arrow])
   claim @lattice == old @lattice
 
-  spec before = @is_up
   changes = [@mismatch_change(arrow, 0), @mismatch_change(arrow, 1), @mismatch_change(arrow, 2)]
   @up_count += 1 - 2 * Int(@is_up[arrow])
   @is_up[arrow] = not @is_up[arrow]
   @mismatched[0] += changes[0]
   @mismatched[1] += changes[1]
   @mismatched[2] += changes[2]
-
-  proof flip_changes_two_bonds(@lattice.links, before, @is_up, arrow, 0)
-  proof flip_changes_two_bonds(@lattice.links, before, @is_up, arrow, 1)
-  proof flip_changes_two_bonds(@lattice.links, before, @is_up, arrow, 2)
 }
 
 // On one axis, a flip only changes the bond that leads from the arrow and the one that leads to it.
