@@ -131,6 +131,17 @@ test "the temperatures that are left out are those marked in any table, with no 
   })
 }
 
+// At h = -2J a chain has many ground states, and a cold magnet wanders among them.
+test "a magnet whose energy never changes has as many samples in any units" with scenarios {
+  with_tool(() => {
+    ring = "--shape chain --sizes 8 --warmup 50 --sweeps 1000"
+    in_ones = rows(output("{ring} --couplings -1 T=0.1,h=2"))[0][11]
+    in_tenths = rows(output("{ring} --couplings -0.1 T=0.01,h=0.2"))[0][11]
+    expect number(in_ones) > 500.0
+    expect in_tenths == in_ones
+  })
+}
+
 test "where there's no transition estimate, the report says why" with scenarios {
   with_tool(() => {
     expect output("T=2..3/1").contains("No estimate: that takes two sizes")
