@@ -12,17 +12,22 @@ pub fn Conditions.temperature(self) -> F64 { F64(@step.temperature) }
 
 // What it costs to add this many up arrows, and this many mismatched bonds on each axis.
 pub fn Conditions.energy_change(self, more_up: Int, more_mismatched: [Int; max_axes]) -> F64 {
-  var change = -2.0 * F64(@step.field) * F64(more_up)
-  for axis in 0..max_axes {
-    change += 2.0 * F64(@couplings[axis]) * F64(more_mismatched[axis])
-  }
-
-  change
+  @energy_of(2 * more_up, [
+    -2 * more_mismatched[0],
+    -2 * more_mismatched[1],
+    -2 * more_mismatched[2],
+  ])
 }
 
-// E = -Σ J s s' - h Σ s, where an arrow s is 1 or -1. The running counts are all that it takes.
+// The running counts are all that it takes.
 pub fn Conditions.energy(self, magnet: Magnet) -> F64 {
-  var energy = -F64(@step.field) * F64(magnet.spin_sum())
-  for axis in 0..max_axes { energy -= F64(@couplings[axis]) * F64(magnet.bond_sum(axis)) }
-  energy
+  @energy_of(magnet.spin_sum(), [magnet.bond_sum(0), magnet.bond_sum(1), magnet.bond_sum(2)])
+}
+
+// E = -Σ J s s' - h Σ s, where an arrow s is 1 or -1. It's added up exactly before it's rounded, so
+// that states with the same energy get the same float.
+fn Conditions.energy_of(self, spin_sum: Int, bond_sums: [Int; max_axes]) -> F64 {
+  var units = -i128(@step.field.units) * spin_sum
+  for axis in 0..max_axes { units -= i128(@couplings[axis].units) * bond_sums[axis] }
+  F64(units) / F64(Number(1).units)
 }

@@ -51,3 +51,7 @@ test "states that tie in energy still tie in any units" (
     levels[level] = energy
   }
 }
+
+test "a flip between states that tie costs nothing" {
+  expect exact.held_at(1, 0.3, [0.1, 0.2, 0]).energy_change(1, [1, 1, 0]) == 0.0
+}
