@@ -44,6 +44,20 @@ test "a quench with no warm-up doesn't lengthen the sweeps" {
   expect rule.clusters_per_sweep == 1
 }
 
+test "sweeps don't stay long once a quenched chain has become one domain" {
+  grid = Grid { shape: :chain, size: 30_000, edges: :periodic }
+  var magnet = Magnet(grid.lattice(List.filled(30_000, true))), rng = random.new(1)
+  for arrow in 0..30_000 {
+    if rng.chance(0.5) { magnet.flip(arrow) }
+  }
+
+  var rule = Wolff(held_at(0.1, 0, [1, 0, 0]))
+  rule.warm_up(0, edit magnet, edit rng)
+  while magnet.mismatched[0] > 0 { rule.sweep(edit magnet, edit rng) }
+  rule.sweep(edit magnet, edit rng)
+  expect rule.clusters_per_sweep <= 8
+}
+
 test refusal {
   held_at(2, 0, [1, 0, 0])         => none
   held_at(2, -0.000001, [1, 1, 1]) => :in_field(-0.000001)
