@@ -58,6 +58,27 @@ test "sweeps don't stay long once a quenched chain has become one domain" {
   expect rule.clusters_per_sweep <= 8
 }
 
+test "however many clusters the warm-up chose, sweeps don't go on flipping a magnet many times over" (
+  sample: Sample,
+  too_many: u8,
+) {
+  // Each cluster is the whole magnet.
+  var magnet = Sample { ..sample, percent_vacant: 0 }.magnet(), rng = random.new(sample.seed)
+  var rule = Wolff { ..Wolff(held_at(0.01, 0, [1, 1, 1])), clusters_per_sweep: 9 + Int(too_many) }
+  rule.sweep(edit magnet, edit rng)
+  expect rule.clusters_per_sweep == 1
+}
+
+// A length that followed the clusters' sizes would bias the sample.
+test "a settled magnet's sweeps keep their length" (sample: Sample, heat: u8) {
+  var magnet = sample.magnet(), rng = random.new(sample.seed)
+  var rule = Wolff(held_at(Number(0.05) * (1 + Int(heat)), 0, [1, 1, 1]))
+  rule.warm_up(20, edit magnet, edit rng)
+  chosen = rule.clusters_per_sweep
+  for _ in 0..200 { rule.sweep(edit magnet, edit rng) }
+  expect rule.clusters_per_sweep == chosen
+}
+
 test refusal {
   held_at(2, 0, [1, 0, 0])         => none
   held_at(2, -0.000001, [1, 1, 1]) => :in_field(-0.000001)
