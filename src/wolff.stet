@@ -58,13 +58,23 @@ pub fn Wolff.warm_up(edit self, sweeps: Int, edit magnet: Magnet, edit rng: rand
   @clusters_per_sweep = clusters / pilot_sweeps
 }
 
+// Some magnets, such as a long chain, are still settling after that. A sweep that flips this many
+// times too many arrows shows that, since chance alone all but never does.
+const max_overshoot = 8
+
 // Flips about as many arrows as there are. The number of clusters is chosen beforehand, because
 // stopping at a number of arrows would tend to stop after a large cluster, and bias the sample. The
 // coin is there for the same reason as in a Metropolis sweep.
 pub fn Wolff.sweep(edit self, edit magnet: Magnet, edit rng: random.Rng) {
   claim old @clusters_per_sweep <= Wolff.flip_cluster.calls.size <= old @clusters_per_sweep + 1
 
-  for _ in 0..@clusters_per_sweep + rng.below(2) { _ = @flip_cluster(edit magnet, edit rng) }
+  var flipped = 0
+  for _ in 0..@clusters_per_sweep + rng.below(2) { flipped += @flip_cluster(edit magnet, edit rng) }
+
+  overshoot = flipped / magnet.arrow_count()
+  if overshoot >= max_overshoot {
+    @clusters_per_sweep = @clusters_per_sweep.ceil_div(overshoot)
+  }
 }
 
 // Returns how many clusters it took.
