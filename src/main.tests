@@ -151,6 +151,14 @@ test "where there's no transition estimate, the report says why" with scenarios 
   })
 }
 
+test "a chain has no transition, even if its vacancies make two sizes cross" with scenarios {
+  with_tool(() => {
+    chain = "--shape chain --sizes 16,20 --vacancies 0.2 --seed 8"
+    text = output("{chain} --method wolff --sweeps 5000 T=0.4..2/0.4")
+    expect text.contains("No estimate") and not text.contains("Tc")
+  })
+}
+
 test "a cold magnet remembers its field until that outweighs its four neighbors" with scenarios {
   with_tool(() => {
     (_, some(memory)) =
