@@ -1,3 +1,5 @@
+import graph
+import ./geometry { Shape }
 import ./samples { heating, made_up_reading, made_up_run, square }
 
 // Runs of `heating` whose curves cross at 2.25, with just enough samples.
@@ -54,6 +56,37 @@ test "a temperature that's one sample short at one size is listed, and has no ef
   lenient = Experiment { ..heating(), min_samples: 99 }.transition(runs, :wolff)
   expect lenient?.left_out.is_empty() == true
   expect lenient?.best() is some(crossing) and crossing.above == 2.2
+}
+
+// Whether the bonds that have a coupling join the average arrow to a sheet's worth of others.
+fn holds_together(magnet: Magnet, size: Int, couplings: Couplings) -> Bool {
+  var groups = graph.UnionFind.new()
+  for arrow, links in magnet.lattice.links {
+    for axis, neighbor in links.ahead {
+      if couplings[axis] > 0 { _ = groups.union(arrow, neighbor) }
+    }
+  }
+
+  var counts = List.filled(magnet.arrow_count(), 0)
+  for arrow in 0..magnet.arrow_count() { counts[groups.find(arrow)] += 1 }
+  counts.sum(count => count * count) / magnet.arrow_count() > size * size / 5
+}
+
+test "curves that cross give an estimate just if a large magnet of that kind holds together" {
+  (shape, vacancies) = (each(Shape.all), each(Share(0), 0.26, 0.37, 0.47, 0.57, 0.66, 0.73))
+  diluted = Experiment {
+    ..heating(),
+    grids: heating().grids.map(grid => Grid { ..grid, shape }),
+    vacancies,
+  }
+
+  large = Grid { shape, size: if shape is :cubic { 40 } else { 100 }, edges: :periodic }
+  magnet = diluted.prepare(large).magnet
+  for axes in 0..1 << shape.axes {
+    couplings = [Number(axes & 1), Number(axes & 2), Number(axes & 4)]
+    finding = Experiment { ..diluted, couplings }.transition(sound_runs(:wolff), :wolff)
+    expect (finding?.best() is not none) == holds_together(magnet, large.size, couplings)
+  }
 }
 
 fn vacant_sites(run: Run) -> List<Bool> { run.last_sites.map(site => site is :vacant) }
