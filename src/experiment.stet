@@ -73,25 +73,40 @@ pub fn Experiment.run(self) -> List<Run> {
   parallel.filled_by(pairs.size, at => @run_one(pairs[at].0, pairs[at].1))
 }
 
-// Returns none if a coupling is negative, since magnetization then doesn't measure order. A field
-// smooths the transition away, so the steps that have one are passed over.
-pub fn Experiment.transition(self, runs: [Run], method: Method) -> Finding? {
-  claim (result is none) == @couplings.any(coupling => coupling < 0)
-  claim if result is some(finding) {
+// Why a crossing of the sizes' curves wouldn't be a transition.
+pub type NoTransition = negative_coupling | falls_apart
+
+// A field smooths the transition away, so the steps that have one are passed over.
+pub fn Experiment.transition(self, runs: [Run], method: Method) -> Finding {
+  claim fails == (@couplings.any(coupling => coupling < 0) or @falls_apart())
+
+  // A chain is never given a transition, and a whole lattice of any other shape is never denied
+  // one.
+  claim if @grids[0].shape is :chain {
+    fails
+  } else if @vacancies == 0
+      and (every axis in 0..3 {
+        if axis < @grids[0].shape.axes { @couplings[axis] > 0 } else { @couplings[axis] == 0 }
+      }) {
+    succeeds
+  }
+
+  claim if succeeds {
     every temperature: Number {
-      finding.left_out.has(temperature) == falls_short(runs, method, temperature, @min_samples)
+      result.left_out.has(temperature) == falls_short(runs, method, temperature, @min_samples)
     }
   }
 
   // The claims of `points` and `locate` say which readings the crossings then come from.
-  claim if result is some(finding) {
+  claim if succeeds {
     identical(
-      finding,
+      result,
       transition.locate(@grids.map(grid => grid.size), points(runs, method), @min_samples),
     )
   }
 
-  if @couplings.any(coupling => coupling < 0) { return none }
+  if @couplings.any(coupling => coupling < 0) { fail NoTransition.negative_coupling }
+  if @falls_apart() { fail NoTransition.falls_apart }
 
   gathered = points(runs, method)
   prove every temperature: Number {
@@ -102,6 +117,14 @@ pub fn Experiment.transition(self, runs: [Run], method: Method) -> Finding? {
   }
 
   transition.locate(@grids.map(grid => grid.size), gathered, @min_samples)
+}
+
+// Islands and lines have no order at any temperature. Their curves can still cross, because each
+// size has its own vacancies.
+fn Experiment.falls_apart(self) -> Bool {
+  shape = @grids[0].shape
+  bonded_axes = @couplings[..shape.axes].count(coupling => coupling != 0)
+  @vacancies >= geometry.vacancy_limit(shape, bonded_axes)
 }
 
 // Whether this method had too few samples at this temperature, at any size or visit with no field.

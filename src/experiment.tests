@@ -18,9 +18,7 @@ fn stray_run(size: Int, method: Method, step: Step, samples: Int) -> Run {
   made_up_run(size, method, [made_up_reading(size, step, 2.1, samples)])
 }
 
-fn finding_of(runs: [Run], method: Method) -> Finding {
-  heating().transition(runs, method) else panic("no coupling is negative")
-}
+fn finding_of(runs: [Run], method: Method) -> Finding { heating().transition(runs, method) }
 
 test "a method's readings with no field give its estimate" {
   method = each(Method.all)
@@ -54,8 +52,8 @@ test "a temperature that's one sample short at one size is listed, and has no ef
 
   // With a lower threshold it counts.
   lenient = Experiment { ..heating(), min_samples: 99 }.transition(runs, :wolff)
-  expect lenient?.left_out.is_empty() == true
-  expect lenient?.best() is some(crossing) and crossing.above == 2.2
+  expect lenient.left_out.is_empty()
+  expect lenient.best() is some(crossing) and crossing.above == 2.2
 }
 
 // Whether the bonds that have a coupling join the average arrow to a sheet's worth of others.
@@ -84,8 +82,12 @@ test "curves that cross give an estimate just if a large magnet of that kind hol
   magnet = diluted.prepare(large).magnet
   for axes in 0..1 << shape.axes {
     couplings = [Number(axes & 1), Number(axes & 2), Number(axes & 4)]
-    finding = Experiment { ..diluted, couplings }.transition(sound_runs(:wolff), :wolff)
-    expect (finding?.best() is not none) == holds_together(magnet, large.size, couplings)
+    coupled = Experiment { ..diluted, couplings }
+    if holds_together(magnet, large.size, couplings) {
+      expect coupled.transition(sound_runs(:wolff), :wolff).best() is not none
+    } else {
+      expect coupled.transition(sound_runs(:wolff), :wolff) fails :falls_apart
+    }
   }
 }
 

@@ -29,6 +29,17 @@ pub fn Grid.site_count(self) -> u32 {
   site_count(@shape, @size) else panic("a Grid's sites can be numbered")
 }
 
+// The share of vacancies at which an endless lattice falls into islands or lines, if only this many
+// of its axes have bonds. It's 1 minus the published threshold of site percolation.
+pub table vacancy_limit(shape: Shape, bonded_axes: Int) -> Share {
+  :cubic      | 3 => 0.688392
+  :triangular | 3 => 0.5
+  :honeycomb  | 3 => 0.30296
+  :honeycomb  | 2 => 0         // zigzag lines
+  _           | 2 => 0.407254  // one or more square lattices
+  _           | _ => 0
+}
+
 // How many cells a bond moves in x, y and z.
 table offset(shape: Shape, axis: Axis) -> [Int; 3] {
   :honeycomb  | 0 => [0, 0, 0]

@@ -156,6 +156,7 @@ test "a chain has no transition, even if its vacancies make two sizes cross" wit
     chain = "--shape chain --sizes 16,20 --vacancies 0.2 --seed 8"
     text = output("{chain} --method wolff --sweeps 5000 T=0.4..2/0.4")
     expect text.contains("No estimate") and not text.contains("Tc")
+    expect text.contains("only lines or islands")
   })
 }
 

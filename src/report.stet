@@ -1,6 +1,6 @@
 // The results as text for a person to read.
 import unicode
-import ./experiment { Experiment, Method, Run }
+import ./experiment { Experiment, Method, NoTransition, Run }
 import ./hysteresis { Branch }
 import ./picture { Site }
 import ./reading { Reading }
@@ -154,9 +154,9 @@ fn methods_row(single: Reading, cluster: Reading, min_samples: Int) -> List<Text
 
 fn transition_section(experiment: Experiment, runs: [Run], method: Method) -> Text {
   title = "Transition, {method.title}\n"
-  finding = experiment.transition(runs, method)
-    else return title
-      + "No estimate: with a negative coupling, magnetization doesn't measure order.\n"
+  finding = experiment.transition(runs, method) catch reason {
+    return title + "No estimate: {explanation(reason)}.\n"
+  }
 
   if experiment.grids.size < 2 {
     return title + "No estimate: that takes two sizes or more, as in --sizes 8,16,32.\n"
@@ -171,6 +171,11 @@ fn transition_section(experiment: Experiment, runs: [Run], method: Method) -> Te
   }
 
   title + lines.join("\n") + "\n" + conclusion(finding, has_vacancies: experiment.vacancies > 0)
+}
+
+table explanation(reason: NoTransition) -> Str {
+  :negative_coupling => "with a negative coupling, magnetization doesn't measure order"
+  :falls_apart       => "a large magnet of this kind is only lines or islands, which never order"
 }
 
 fn conclusion(finding: Finding, has_vacancies: Bool) -> Text {
