@@ -194,6 +194,16 @@ fn Experiment.run_one(self, grid: Grid, method: Method) -> Run {
     Experiment.measure called or given == @prepare(grid).magnet
   }
 
+  // Each later step goes on from the arrows and the random numbers that the last one left.
+  claim before Experiment.measure(magnet: given, rng: given_rng) {
+    not Experiment.measure called
+      or (last Experiment.measure(magnet: left, rng: left_rng) returned _
+        and given == left
+        and identical(given_rng, left_rng))
+  }
+
+  claim before Experiment.measure(conditions: given) { given.couplings == @couplings }
+
   specimen = @prepare(grid)
   var magnet = take specimen.magnet, rng = @stream(grid, method)
   var readings = List<Reading>()
@@ -246,6 +256,11 @@ fn Experiment.measure(
 
   // A reading comes from the kind of flip that it's reported under.
   claim if method is :metropolis { Wolff.new never called } else { Metropolis.new never called }
+
+  // The flips are set up for the conditions that they're reported under.
+  claim before Metropolis.new(given) { given == conditions }
+  claim before Wolff.new(given) { given == conditions }
+  claim before Recording.new(given, _) { given == conditions }
 
   // It warms up and measures for as long as it was asked to.
   claim Recording.add.calls.size == @sweeps
