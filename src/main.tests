@@ -67,6 +67,13 @@ test "the report says what was run, with each option as it was given" with scena
   })
 }
 
+test "the report owns up to the sweeps that Wolff discards with no warm-up" with scenarios {
+  with_tool(() => {
+    expect output("--method both --warmup 0 T=2").lines()[1]
+      == "Start up, seed 1. Each step discards 0 sweeps and measures 20. Wolff discards 32 more."
+  })
+}
+
 test "a bad command line is refused with its reason" with scenarios {
   with_tool(() => {
     for (arguments, reason) in [
