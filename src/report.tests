@@ -96,3 +96,14 @@ test "sizes that don't cross give no estimate" {
 
     """
 }
+
+test "the discarded sweeps in the heading add up to the longest warm-up" (
+  warmup: u8,
+  method: Method,
+  with_both: Bool,
+) {
+  methods: List<Method> = if with_both { [:metropolis, :wolff] } else { [method] }
+  said = heading(Experiment { ..heating(), warmup, methods })
+  counts = said.split_text("discards ").filter_map(rest => rest.cut(' ').0.to_int())
+  expect counts.sum() == Int(warmup) + (if methods.has(:wolff) { wolff.extra_warmup } else { 0 })
+}

@@ -45,9 +45,17 @@ pub fn Wolff.new(conditions: Conditions) -> Wolff {
 // After the warm-up, this many more sweeps let the magnet settle, and as many again find how many
 // clusters make a sweep. Counting the tiny ones just after a quench would make sweeps far too long.
 const pilot_sweeps = 16
+pub const extra_warmup = 2 * pilot_sweeps
 
 pub fn Wolff.warm_up(edit self, sweeps: Int, edit magnet: Magnet, edit rng: random.Rng) {
-  claim Wolff.flip_at_least.calls.size >= sweeps
+  require sweeps >= 0
+
+  // It discards the sweeps that were asked for, and then `extra_warmup` more, in two halves.
+  claim Wolff.flip_at_least.calls.size == sweeps + 2
+  claim before Wolff.flip_at_least(arrows: asked) {
+    length = if Wolff.flip_at_least.calls.size < sweeps { 1 } else { extra_warmup / 2 }
+    asked == length * (old magnet).is_up.size
+  }
 
   for _ in 0..sweeps {
     _ = @flip_at_least(magnet.arrow_count(), edit magnet, edit rng)
@@ -79,6 +87,8 @@ pub fn Wolff.sweep(edit self, edit magnet: Magnet, edit rng: random.Rng) {
 
 // Returns how many clusters it took.
 fn Wolff.flip_at_least(edit self, arrows: Int, edit magnet: Magnet, edit rng: random.Rng) -> Int {
+  claim magnet.lattice == (old magnet).lattice
+
   var flipped = 0, clusters = 0
   while flipped < arrows {
     flipped += @flip_cluster(edit magnet, edit rng)
@@ -90,6 +100,8 @@ fn Wolff.flip_at_least(edit self, arrows: Int, edit magnet: Magnet, edit rng: ra
 
 // Returns the cluster's size. An arrow is flipped as it joins, which keeps it from joining twice.
 fn Wolff.flip_cluster(edit self, edit magnet: Magnet, edit rng: random.Rng) -> Int {
+  claim magnet.lattice == (old magnet).lattice
+
   first = rng.below(magnet.arrow_count())
   was_up = magnet.is_up[first]
   magnet.flip(first)
