@@ -47,9 +47,15 @@ pub fn refusal(reason: wolff.Refusal) -> Text {
 fn heading(experiment: Experiment) -> Text {
   grid = experiment.grids[0]
   couplings = experiment.couplings[..grid.shape.axes].map(coupling => show(coupling)).join(",")
+  extra = if experiment.methods.has(:wolff) {
+    " Wolff discards {wolff.extra_warmup} more."
+  } else {
+    ""
+  }
+
   """
     Ising model: {grid.shape.name} lattice, {grid.edges.name} edges, couplings {couplings}, vacancies {experiment.vacancies.text().without_trailing_zeros()}
-    Start {experiment.start.name}, seed {experiment.seed}. Each step discards {experiment.warmup.with_noun("sweep", "sweeps")} and measures {experiment.sweeps.with_commas()}.
+    Start {experiment.start.name}, seed {experiment.seed}. Each step discards {experiment.warmup.with_noun("sweep", "sweeps")} and measures {experiment.sweeps.with_commas()}.{extra}
 
     """
 }
