@@ -8,6 +8,14 @@
   extend Wolff's method to these bonds, or to a field. We refuse both.)
 - **How few samples are too few?** Fewer than 100, unless the student chooses another number. If
   one size or one visit falls short at a temperature, that temperature is left out for all sizes.
+- **Should an estimate reach across temperatures that were left out?** Ours does, with a warning. With
+  single flips it runs high: `--sizes 8,16 T=3..1.5/0.1` gives about 2.36±0.04, where the answer is
+  2.269. The alternative is no estimate, which is what single flips would then usually give.
+- **Should several placings of vacancies be averaged?** We use one for each size, and warn. With 20%
+  vacant, sizes 8 and 16 give from 0.95 to 1.68, depending on the seed, each ±0.02 or so. Averaging would
+  give an honest error, and take that many times as long.
+- **Should a field sweep that doesn't close have a loop area?** `h=0.8..-1..1/0.1` and
+  `h=0..1..-1..0/0.1` have none. The alternative is the area where two branches overlap.
 
 ## Rules that must always hold
 1. The running counts of up arrows and mismatched neighbors equal a full recount.
@@ -21,18 +29,19 @@
 
 ## Other rules
 - Boltzmann's constant is 1. Temperatures are above 0. Numbers are exact, with at most 12 digits
-  before the point and 6 after.
+  before the point and 6 after. They may have an exponent, as in `1e-3`.
 - A range visits each of its turning points, and its last stride is cut short if need be.
 - A size is at least 2, and a lattice has fewer than 2³² sites. Sizes are reported in rising order.
   With periodic edges, size 2 joins a pair of arrows twice, except in a honeycomb.
-- Nothing else limits a run but memory: about 35 bytes for each site of each size and method, and 40
-  for each sweep of one step. Nothing is printed until the run ends.
+- Nothing else limits a run but memory: about 35 bytes for each site of each size and method, 40 for
+  each sweep of one step, and 1 KB for each reading. Nothing is printed until the run ends.
 - The number of vacancies is the share of the sites, rounded down.
 - Both methods get the same vacancies and first arrows. Adding a size or a method doesn't change the
   others' readings.
 - A Metropolis sweep tries as many random flips as there are arrows. A Wolff sweep flips a number of
   clusters that comes to about as many arrows. Either makes one more move on the toss of a coin.
-- At each step, Wolff discards 32 sweeps beyond `--warmup`, to find that number of clusters.
+- At each step, Wolff discards 32 sweeps beyond `--warmup`, to find that number of clusters. If a
+  measured sweep flips eight times too many arrows, the later ones are shortened to match.
 - Independent samples are counted for |m| and for the energy, and the lower count stands. If |m| never
   changes, that's one sample. An energy that never changes is ignored.
 - Susceptibility comes from the variance of |m|. Domains are counted on every tenth sweep.
@@ -40,7 +49,7 @@
 - Visits to one temperature are averaged for the transition. A crossing counts only if the larger size
   is more ordered by three errors below it, and less ordered by three errors above it. It's
   interpolated in ln(2/3 − U), where U is the Binder cumulant.
-- Only the two largest sizes give the estimate. There's none with a negative coupling.
+- Only the two largest sizes give the estimate.
 - The memory table has a row for each stretch in which the field moves one way at one temperature. A
   row has a loop area, −∮ m dh, if it returns to the field where the row before began.
 - The CSV has the readings only, without the transition or the memory table.

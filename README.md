@@ -26,7 +26,8 @@ with a comma between them, and what it leaves out stays as it was. The field sta
 two may be a range, as in `FROM..TO/STRIDE`, with more turning points if you like. So
 `h=0.2,T=3..1/0.5 h=0` cools in a field, and then switches it off.
 
-`--help` lists the options. The exit code is 2 for a refused command, and 3 if output was lost.
+`--help` lists the options. The exit code is 2 for a refused command, 3 if the results couldn't be
+written, 102 if memory was refused, and 141 if a pipe's reader left early, as `head` does.
 
 | `--shape` | Sites at size L | `--couplings`, if each is given | Transition at J = 1 |
 |-|-|-|-|
@@ -42,14 +43,19 @@ two may be a range, as in `FROM..TO/STRIDE`, with more turning points if you lik
 - Samples and errors are estimated from the run itself, so they can't allow for what it never saw.
   Just below the transition, single flips can miss a rare reversal of the whole magnet, and their
   errors are then two or three times too small. Use cluster flips there, or many more sweeps.
-- Each size has one random placing of vacancies. Compare seeds to see how much that matters.
+- The sample count ignores the sign of m. Below the transition, single flips keep one sign for a long
+  time, so their m and its error describe that sign, and not the Boltzmann average of 0. Compare |m|.
+- Each size has one random placing of vacancies. That can move the transition by ten times its error,
+  so compare seeds.
+- There's no estimate for a magnet that falls into lines or islands as it grows: a chain, a lattice
+  with only one coupled axis, a honeycomb with only two, or one with too many vacancies. That's about
+  30% for a honeycomb, 50% for a triangular lattice, 69% for a cubic one, and 41% with two coupled axes.
 
 ## What's proved and what's tested
 **Proved,** for runs that finish:
 - The running counts of up arrows and mismatched bonds, and the number of bonds on each axis, always
   equal a full recount. So do the sums Σ s and Σ s s′ that give the magnetization and the energy. That
-  the bonds are the right ones for each shape, and the floating-point arithmetic on those sums, are
-  only tested.
+  the bonds are the right ones for each shape, and the arithmetic on those sums, are only tested.
 - An experiment is refused exactly when it asks for cluster flips and has a field at some step or a
   negative coupling, and cluster flips are never set up under such conditions. Reading the command
   line is only tested.
@@ -57,13 +63,17 @@ two may be a range, as in `FROM..TO/STRIDE`, with more turning points if you lik
   method's readings with no field has fewer than `--min-samples` samples. Its crossings come from that
   method's readings with no field at the other temperatures, and from no others. Finding a crossing
   among them, and printing the result, are only tested.
-- A reading's sample count comes from the lower of the counts for |m| and the energy, or from |m|
+- No transition is looked for in a chain, or with a negative coupling. One always is in another shape
+  with no vacancies and all couplings positive. Which other magnets fall apart is only tested, against
+  large lattices at seven shares of vacancies.
+ from the lower of the counts for |m| and the energy, or from |m|
   alone if the energy is found never to change. Recording those two series, estimating their counts
   and rounding down are only tested.
 - Each size is run with each method, and has one reading for each step, in the schedule's order. A
-  step uses only the kind of flip that it's reported under, is given the warm-up that was asked for,
-  and records as many sweeps as were asked for. Reading the schedule, and that a step starts from the
-  arrows that the last one left, are only tested.
+  step is handed the arrows that the last one left. It uses only the kind of flip that it's reported
+  under, set up with its temperature and field and the chosen couplings. It's given the warm-up that
+  was asked for, plus Wolff's extra sweeps, and records as many sweeps as were asked for. Reading the
+  schedule is only tested.
 - At each size, both methods start from the same magnet, with the same bonds and first arrows. That
   it has the vacancies and the start that were asked for is only tested.
 
