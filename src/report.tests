@@ -1,4 +1,4 @@
-import ./samples { heating, made_up_reading, made_up_run }
+import ./samples { heating, made_up_reading, made_up_run, square }
 import ./schedule { Number, Step }
 import ./transition { Crossing }
 
@@ -53,6 +53,99 @@ test "each method gets its own estimate, and its own list of what was left out" 
     The error covers noise, but not the bias from small sizes or wide strides.
 
     """)
+}
+
+const cooling: List<Number> = [2.8, 2.6, 2.4, 2.2, 2, 1.8]
+
+// Sizes 4 and 6 cross at 2.1, and sizes 6 and 8 at 2.5. Noise only moves what will be left out.
+fn cooled_runs(method: Method, left_out: [Number], short_size: Int, noise: i8) -> List<Run> {
+  var runs = List<Run>()
+  for (size, crossing) in [(4, 2.1), (6, 2.1), (8, 2.2)] {
+    var readings = List<Reading>()
+    for temperature in cooling {
+      is_left_out = left_out.has(temperature)
+      readings.push(
+        made_up_reading(
+          size,
+          Step { temperature, field: 0 },
+          if is_left_out { crossing + F64(noise) / 100.0 } else { crossing },
+          if is_left_out and size == short_size { 99 } else { 100 },
+        )
+      )
+    }
+
+    runs.push(made_up_run(size, method, readings))
+  }
+
+  runs
+}
+
+// The section that those runs should get. Each range is between the nearest temperatures that
+// count.
+fn expected_section(method: Method, left_out: [Number], has_vacancies: Bool) -> Text {
+  kept = cooling.filter(temperature => not left_out.has(temperature))
+  var section = "Transition, {method.title}\n", ending = ""
+  for (sizes, crossing) in [("4 and 6", Number(2.1)), ("6 and 8", Number(2.5))] {
+    section += "Sizes {sizes}: the Binder cumulants "
+    (some(below), some(above)) = (
+      kept.filter(t => t < crossing).max(),
+      kept.filter(t => t > crossing).min(),
+    ) else {
+      section += "don't clearly cross\n"
+      ending = "No estimate. If there's a transition, try more sweeps or other temperatures.\n"
+      continue
+    }
+
+    range = "{show(below)} and {show(above)}"
+    if above - below == 0.2 {
+      section += "cross at {show(crossing)}00±0.020, between T = {range}\n"
+      ending = "Estimate: Tc = {show(crossing)}00±0.020, from the two largest sizes.\n"
+        + "The error covers noise, but not the bias from small sizes or wide strides.\n"
+      if has_vacancies {
+        ending += "Careful: where the vacancies fell can matter more than that error. Try other seeds.\n"
+      }
+    } else {
+      section += "cross somewhere between T = {range}\n"
+      ending = "Range: Tc is between {range}, from the two largest sizes.\n"
+        + "Temperatures in that range were left out, so there's no closer estimate. Try more sweeps.\n"
+      if has_vacancies {
+        ending += "Careful: where the vacancies fell can move that range. Try other seeds.\n"
+      }
+    }
+  }
+
+  if not left_out.is_empty() {
+    listed = left_out.sorted().map(temperature => show(temperature)).join(", ")
+    section += "Left out, with fewer than 100 independent samples: T = {listed}\n"
+  }
+
+  section + ending
+}
+
+test "a crossing, or Tc, is given a value just if its method left out nothing in its range" (
+  is_short: [[Bool; 6]; 2],
+  short_size_at: u8,
+  noise: i8,
+  has_vacancies: Bool,
+) {
+  experiment = Experiment {
+    ..heating(),
+    grids: [square(4), square(6), square(8)],
+    vacancies: if has_vacancies { 0.1 } else { 0 },
+  }
+
+  var runs = List<Run>(), expected = List<Text>()
+  for method in Method.all {
+    var left_out = List<Number>()
+    for at, temperature in cooling {
+      if is_short[Int(method)][at] { left_out.push(temperature) }
+    }
+
+    runs.append(cooled_runs(method, left_out, [4, 6, 8][short_size_at % 3], noise))
+    expected.push(expected_section(method, left_out, has_vacancies))
+  }
+
+  expect Method.all.map(method => transition_section(experiment, runs, method)) == expected
 }
 
 test "a reading is marked just if it has fewer samples than the threshold that was chosen" {
