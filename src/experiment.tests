@@ -24,7 +24,7 @@ test "a method's readings with no field give its estimate" {
   method = each(Method.all)
   finding = finding_of(sound_runs(method), method)
   expect finding.left_out.is_empty()
-  expect finding.best() is some(crossing) and crossing.temperature.value.is_near(2.25, 1e-9)
+  expect finding.best()?.temperature is some(estimate) and estimate.value.is_near(2.25, 1e-9)
 
   stray = stray_run(6, method, Step { temperature: 2, field: 0 }, 100)
   expect finding_of(sound_runs(method) + [stray], method).best() != finding.best()

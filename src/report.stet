@@ -6,7 +6,7 @@ import ./picture { Site }
 import ./reading { Reading }
 import ./schedule { show }
 import ./statistics { Estimate }
-import ./transition { Comparison, Finding }
+import ./transition { Comparison, Crossing, Finding }
 import ./wolff
 
 pub fn text(experiment: Experiment, runs: [Run], with_pictures: Bool) -> Text {
@@ -188,7 +188,9 @@ fn conclusion(finding: Finding, has_vacancies: Bool) -> Text {
   crossing = finding.best()
     else return "No estimate. If there's a transition, try more sweeps or other temperatures.\n"
 
-  var said = "Estimate: Tc = {with_error(crossing.temperature, 3)}, from the two largest sizes.\n"
+  estimate = crossing.temperature else return range_conclusion(crossing, has_vacancies)
+
+  var said = "Estimate: Tc = {with_error(estimate, 3)}, from the two largest sizes.\n"
   said += "The error covers noise, but not the bias from small sizes or wide strides.\n"
   if finding.left_out.any(temperature => crossing.below < temperature < crossing.above) {
     said += "Careful: it reaches across temperatures that were left out, and may be far off.\n"
@@ -201,12 +203,25 @@ fn conclusion(finding: Finding, has_vacancies: Bool) -> Text {
   said
 }
 
+fn range_conclusion(crossing: Crossing, has_vacancies: Bool) -> Text {
+  var said = "Range: Tc is between {ends(crossing)}, from the two largest sizes.\n"
+  said += "Temperatures in that range were left out, so there's no closer estimate."
+  said += " Try more sweeps.\n"
+  if has_vacancies {
+    said += "Careful: where the vacancies fell can move that range. Try other seeds.\n"
+  }
+
+  said
+}
+
 fn crossing_line(comparison: Comparison) -> Text {
   sizes = "Sizes {comparison.smaller} and {comparison.larger}"
   crossing = comparison.crossing else return "{sizes}: the Binder cumulants don't clearly cross"
-  "{sizes}: the Binder cumulants cross at {with_error(crossing.temperature, 3)}"
-    + ", between T = {show(crossing.below)} and {show(crossing.above)}"
+  place = crossing.temperature.map(estimate => "at {with_error(estimate, 3)},") else "somewhere"
+  "{sizes}: the Binder cumulants cross {place} between T = {ends(crossing)}"
 }
+
+fn ends(crossing: Crossing) -> Text { "{show(crossing.below)} and {show(crossing.above)}" }
 
 fn columns(header: [Str], rows: [List<Text>]) -> Text {
   var lines: List<List<Text>> = [header.map(title => "{title}")]

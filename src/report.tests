@@ -1,6 +1,5 @@
 import ./samples { heating, made_up_reading, made_up_run, square }
 import ./schedule { Number, Step }
-import ./transition { Crossing }
 
 test fixed {
   -0.0004, 3 => "0.000"

@@ -6,8 +6,9 @@ import ./statistics { Estimate }
 // One size's reading at one visit to a temperature, with no field.
 pub data Point { size: Int, temperature: Number, binder: Estimate?, samples: Int }
 
-// The larger size is clearly more ordered at `below`, and clearly less so at `above`.
-pub data Crossing { temperature: Estimate, below: Number, above: Number }
+// The larger size is clearly more ordered at `below`, and clearly less so at `above`. The
+// temperature is none if one between those was left out.
+pub data Crossing { temperature: Estimate?, below: Number, above: Number }
 
 pub data Comparison { smaller: Int, larger: Int, crossing: Crossing? }
 pub data Finding { left_out: List<Number>, comparisons: List<Comparison> }
@@ -23,6 +24,15 @@ pub spec fn is_undersampled(points: [Point], temperature: Number, min_samples: I
 pub fn locate(sizes: [Int], points: [Point], min_samples: Int) -> Finding {
   claim every temperature: Number {
     result.left_out.has(temperature) == is_undersampled(points, temperature, min_samples)
+  }
+
+  // A crossing has a value just if no temperature inside its range had too few samples.
+  claim every comparison in result.comparisons {
+    if comparison.crossing is some(crossing) {
+      (crossing.temperature is none) == any point in points {
+        point.samples < min_samples and crossing.below < point.temperature < crossing.above
+      }
+    }
   }
 
   // The estimate is just what it would be if those temperatures had never been measured.

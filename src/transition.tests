@@ -14,6 +14,7 @@ fn curves(sizes: [Int], temperatures: [Number]) -> List<Point> {
 }
 
 fn crossing_of(finding: Finding) -> Crossing { finding.best() else panic("no crossing") }
+fn estimate_of(crossing: Crossing?) -> Estimate { crossing?.temperature else panic("no value") }
 
 test "the curves' crossing is found, in any order and with repeated visits" {
   points = curves([8, 16, 32], [2.6, 2, 2.4, 2.2, 2.4])
@@ -23,14 +24,12 @@ test "the curves' crossing is found, in any order and with repeated visits" {
   expect finding.best() == finding.comparisons[1].crossing
 
   crossing = crossing_of(finding)
-  expect crossing.temperature.value.is_near(2.25, 1e-9)
+  expect estimate_of(crossing).value.is_near(2.25, 1e-9)
   expect (crossing.below, crossing.above) == (2.2, 2.4)
 
   // The lead falls by 2 for each degree. Its error is 0.01 √2 at 2.2, and 0.01 at 2.4.
-  expect crossing.temperature.error.is_near(
-    (0.75 * 0.01 * F64(2).sqrt()).hypot(0.25 * 0.01) / 2.0,
-    1e-9,
-  )
+  expect estimate_of(crossing).error
+    .is_near((0.75 * 0.01 * F64(2).sqrt()).hypot(0.25 * 0.01) / 2.0, 1e-9)
 }
 
 test "whatever an undersampled temperature measured, it has no effect" (value: i8, at: u8) {
@@ -73,8 +72,8 @@ fn crossing_for(amounts: [F64]) -> Crossing? {
 test "noise isn't taken for a crossing" {
   expect crossing_for([2.0, -2.0, 1.0, -9.0]) is none
   expect crossing_for([-9.0, 9.0]) is none
-  expect crossing_for([1.0, -1.0, 9.0, -9.0, 2.0, -2.0])?.temperature.value == 3.5
-  expect crossing_for([9.0, 0.0, -9.0])?.temperature.value == 2.0
+  expect estimate_of(crossing_for([1.0, -1.0, 9.0, -9.0, 2.0, -2.0])).value == 3.5
+  expect estimate_of(crossing_for([9.0, 0.0, -9.0])).value == 2.0
 }
 
 test "a crossing needs more than three errors on each side" {
@@ -91,13 +90,13 @@ test "the visits to a temperature are averaged" {
 }
 
 test "several changes of sign widen the error" {
-  crossing = crossing_for([9.0, 1.0, -1.0, 1.0, -1.0, -9.0]) else panic("no crossing")
-  expect crossing.temperature.value == 3.5
-  expect 1.0 < crossing.temperature.error < 1.1
+  estimate = estimate_of(crossing_for([9.0, 1.0, -1.0, 1.0, -1.0, -9.0]))
+  expect estimate.value == 3.5
+  expect 1.0 < estimate.error < 1.1
 
   // The less sure of the outer changes counts: here the first, which is on a single lead.
-  uneven = crossing_for([9.0, 0.0, 1.0, -1.0, -9.0]) else panic("no crossing")
-  expect uneven.temperature.error.is_near((1.0 / 4.5).hypot(0.75), 1e-9)
+  uneven = estimate_of(crossing_for([9.0, 0.0, 1.0, -1.0, -9.0]))
+  expect uneven.error.is_near((1.0 / 4.5).hypot(0.75), 1e-9)
 }
 
 test "a frozen magnet, or one with no magnetization, says nothing about order" {
