@@ -8,9 +8,6 @@
   extend Wolff's method to these bonds, or to a field. We refuse both.)
 - **How few samples are too few?** Fewer than 100, unless the student chooses another number. If
   one size or one visit falls short at a temperature, that temperature is left out for all sizes.
-- **Should an estimate reach across temperatures that were left out?** Ours does, with a warning. With
-  single flips it runs high: `--sizes 8,16 T=3..1.5/0.1` gives about 2.36±0.04, where the answer is
-  2.269. The alternative is no estimate, which is what single flips would then usually give.
 - **Should several placings of vacancies be averaged?** We use one for each size, and warn. With 20%
   vacant, sizes 8 and 16 give from 0.95 to 1.68, depending on the seed, each ±0.02 or so. Averaging would
   give an honest error, and take that many times as long.
@@ -20,8 +17,10 @@
 ## Rules that must always hold
 1. The running counts of up arrows and mismatched neighbors equal a full recount.
 2. Cluster flips are refused if any step has a field, or any coupling is negative, and only then.
-3. A temperature with too few effectively independent samples has no effect on the transition
-   estimate, and I'm told that it was left out.
+3. A temperature with too few effectively independent samples is left out, and I'm told so. Its
+   readings have no effect on any crossing or range, but its being left out can withhold a number:
+   I'm never given a value for a crossing, or for Tc, whose range has a left-out temperature strictly
+   inside it. Every other crossing keeps its value.
 4. Given long enough, both kinds of flip give the Boltzmann averages of the lattice that I asked for.
 5. The same command and seed give me the same report.
 6. My schedule runs in the order that I wrote it, and each step starts from the arrows that the last
@@ -49,7 +48,7 @@
 - Visits to one temperature are averaged for the transition. A crossing counts only if the larger size
   is more ordered by three errors below it, and less ordered by three errors above it. It's
   interpolated in ln(2/3 − U), where U is the Binder cumulant.
-- Only the two largest sizes give the estimate.
+- Only the two largest sizes give the estimate, or the range that stands in for it.
 - The memory table has a row for each stretch in which the field moves one way at one temperature. A
   row has a loop area, −∮ m dh, if it returns to the field where the row before began.
 - The CSV has the readings only, without the transition or the memory table.

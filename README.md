@@ -40,6 +40,9 @@ written, 102 if memory was refused, and 141 if a pipe's reader left early, as `h
 ## Reading the results
 - The transition is where the Binder cumulants of two sizes cross, with no field. A temperature is
   left out, and listed, if any size had fewer than `--min-samples` independent samples there.
+- If a left-out temperature is inside a crossing's range, you get that range and no value. Each method
+  and each pair of sizes is judged by itself, and the two largest sizes decide for Tc. For a value, use
+  more sweeps or cluster flips.
 - Samples and errors are estimated from the run itself, so they can't allow for what it never saw.
   Just below the transition, single flips can miss a rare reversal of the whole magnet, and their
   errors are then two or three times too small. Use cluster flips there, or many more sweeps.
@@ -63,6 +66,9 @@ written, 102 if memory was refused, and 141 if a pipe's reader left early, as `h
   method's readings with no field has fewer than `--min-samples` samples. Its crossings come from that
   method's readings with no field at the other temperatures, and from no others. Finding a crossing
   among them, and printing the result, are only tested.
+- A crossing has no value exactly when one of that method's left-out temperatures is strictly inside
+  its range. Its range, and any value that it has, are what they'd be if those temperatures had never
+  been measured. Taking Tc from the two largest sizes' crossing is only tested.
 - No transition is looked for in a chain, or with a negative coupling. One always is in another shape
   with no vacancies and all couplings positive. Which other magnets fall apart is only tested, against
   large lattices at seven shares of vacancies.

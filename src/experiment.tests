@@ -1,6 +1,7 @@
 import graph
 import ./geometry { Shape }
 import ./samples { heating, made_up_reading, made_up_run, square }
+import ./transition { Comparison, Crossing }
 
 // Runs of `heating` whose curves cross at 2.25, with just enough samples.
 fn sound_runs(method: Method) -> List<Run> {
@@ -43,17 +44,19 @@ test "nor do readings in a field of either sign" {
   expect finding_of(sound + [stray], :metropolis) == finding_of(sound, :metropolis)
 }
 
-test "a temperature that's one sample short at one size is listed, and has no effect" {
+test "a temperature that's one sample short at one size is listed, and leaves only a range" {
   step = Step { temperature: 2.2, field: 0 }
   (small, large) = each((99, 100), (100, 99))
   sound = sound_runs(:wolff)
   runs = sound + [stray_run(4, :wolff, step, small), stray_run(6, :wolff, step, large)]
-  expect finding_of(runs, :wolff) == Finding { ..finding_of(sound, :wolff), left_out: [2.2] }
+  crossing = Crossing { temperature: none, below: 2, above: 2.5 }
+  expect finding_of(runs, :wolff)
+    == Finding { left_out: [2.2], comparisons: [Comparison { smaller: 4, larger: 6, crossing }] }
 
   // With a lower threshold it counts.
   lenient = Experiment { ..heating(), min_samples: 99 }.transition(runs, :wolff)
   expect lenient.left_out.is_empty()
-  expect lenient.best() is some(crossing) and crossing.above == 2.2
+  expect lenient.best() is some(closer) and closer.above == 2.2
 }
 
 // Whether the bonds that have a coupling join the average arrow to a sheet's worth of others.

@@ -192,10 +192,6 @@ fn conclusion(finding: Finding, has_vacancies: Bool) -> Text {
 
   var said = "Estimate: Tc = {with_error(estimate, 3)}, from the two largest sizes.\n"
   said += "The error covers noise, but not the bias from small sizes or wide strides.\n"
-  if finding.left_out.any(temperature => crossing.below < temperature < crossing.above) {
-    said += "Careful: it reaches across temperatures that were left out, and may be far off.\n"
-  }
-
   if has_vacancies {
     said += "Careful: where the vacancies fell can matter more than that error. Try other seeds.\n"
   }

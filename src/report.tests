@@ -18,7 +18,6 @@ test "an estimate says when it's less sure than its error" {
   expect not conclusion(sure, false).contains("Careful")
   expect conclusion(sure, true).starts_with(conclusion(sure, false))
   expect conclusion(sure, true).contains("Careful: where the vacancies fell")
-  expect conclusion(Finding { ..sure, left_out: [2.3] }, false).contains("Careful: it reaches")
 }
 
 test "each method gets its own estimate, and its own list of what was left out" {
@@ -40,11 +39,10 @@ test "each method gets its own estimate, and its own list of what was left out" 
   report = text(Experiment { ..heating(), steps, min_samples: 50 }, runs, with_pictures: false)
   expect report.ends_with("""
     Transition, Metropolis
-    Sizes 4 and 6: the Binder cumulants cross at 2.100±0.024, between T = 2 and 2.6
+    Sizes 4 and 6: the Binder cumulants cross somewhere between T = 2 and 2.6
     Left out, with fewer than 50 independent samples: T = 2.2, 2.4
-    Estimate: Tc = 2.100±0.024, from the two largest sizes.
-    The error covers noise, but not the bias from small sizes or wide strides.
-    Careful: it reaches across temperatures that were left out, and may be far off.
+    Range: Tc is between 2 and 2.6, from the two largest sizes.
+    Temperatures in that range were left out, so there's no closer estimate. Try more sweeps.
 
     Transition, Wolff
     Sizes 4 and 6: the Binder cumulants cross at 2.300±0.020, between T = 2.2 and 2.4

@@ -35,18 +35,40 @@ pub fn locate(sizes: [Int], points: [Point], min_samples: Int) -> Finding {
     }
   }
 
-  // The estimate is just what it would be if those temperatures had never been measured.
-  claim identical(
-    result.comparisons,
-    compare(
-      sizes,
-      points.filter(point => not is_undersampled(points, point.temperature, min_samples)),
-    ),
+  // Apart from a missing value, each comparison is just what it would be if those temperatures had
+  // never been measured.
+  spec unaffected = compare(
+    sizes,
+    points.filter(point => not is_undersampled(points, point.temperature, min_samples)),
   )
+  claim result.comparisons.size == unaffected.size
+  claim every at, comparison in result.comparisons {
+    identical(comparison, unaffected[at]) or lacks_only_value(comparison, unaffected[at])
+  }
 
   left_out = undersampled(points, min_samples)
   kept = points.filter(point => not left_out.has(point.temperature))
-  Finding { left_out: left_out.keys(), comparisons: compare(sizes, kept) }
+  listed = left_out.keys()
+  comparisons = compare(sizes, kept).map(comparison => withhold_value(comparison, listed))
+  Finding { left_out: listed, comparisons }
+}
+
+spec fn lacks_only_value(comparison: Comparison, whole: Comparison) -> Bool {
+  whole.crossing is some(crossing) and identical(comparison, Comparison {
+    ..whole,
+    crossing: Crossing { ..crossing, temperature: none },
+  })
+}
+
+// The curves bend most near the transition, which is also where samples run short. A straight line
+// across that gap can miss by many errors, so only the range is kept.
+fn withhold_value(comparison: Comparison, left_out: [Number]) -> Comparison {
+  if comparison.crossing is some(crossing)
+      and left_out.any(temperature => crossing.below < temperature < crossing.above) {
+    return Comparison { ..comparison, crossing: Crossing { ..crossing, temperature: none } }
+  }
+
+  comparison
 }
 
 fn undersampled(points: [Point], min_samples: Int) -> Set<Number> {
@@ -67,6 +89,10 @@ fn undersampled(points: [Point], min_samples: Int) -> Set<Number> {
 pub fn Finding.best(self) -> Crossing? { @comparisons.last()?.crossing }
 
 fn compare(sizes: [Int], points: [Point]) -> List<Comparison> {
+  claim every comparison in result {
+    if comparison.crossing is some(crossing) { crossing.temperature is not none }
+  }
+
   var comparisons = List<Comparison>()
   for at in 1..sizes.size {
     (smaller, larger) = (sizes[at - 1], sizes[at])

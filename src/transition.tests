@@ -44,7 +44,16 @@ test "whatever an undersampled temperature measured, it has no effect" (value: i
   others: List<Point> = [Point { ..ideal(8, temperature), binder }, ideal(16, temperature), wild]
   finding = locate([8, 16], sound + others, 100)
   expect finding.left_out == [temperature]
-  expect finding.comparisons == locate([8, 16], sound, 100).comparisons
+
+  // Its being left out withholds the value, if it's inside the range.
+  estimate = estimate_of(locate([8, 16], sound, 100).best())
+  crossing = Crossing {
+    temperature: if temperature < 2.5 { none } else { estimate },
+    below: 2,
+    above: 2.5,
+  }
+
+  expect finding.comparisons == [Comparison { smaller: 8, larger: 16, crossing }]
 }
 
 test "there's no estimate without two sizes and both sides of the transition" {
