@@ -70,8 +70,8 @@ written, 102 if memory was refused, and 141 if a pipe's reader left early, as `h
   its range. Its range, and any value that it has, are what they'd be if those temperatures had never
   been measured. Taking Tc from the two largest sizes' crossing is only tested.
 - No transition is looked for in a chain, or with a negative coupling. One always is in another shape
-  with no vacancies and all couplings positive. Which other magnets fall apart is only tested, against
-  large lattices at seven shares of vacancies.
+  with no vacancies and all couplings positive. Which other magnets fall apart is only tested: at each
+  percolation limit and a millionth below it, and against large lattices at seven shares of vacancies.
  from the lower of the counts for |m| and the energy, or from |m|
   alone if the energy is found never to change. Recording those two series, estimating their counts
   and rounding down are only tested.

@@ -94,6 +94,26 @@ test "curves that cross give an estimate just if a large magnet of that kind hol
   }
 }
 
+// Each limit is 1 minus the published threshold of site percolation. Two coupled axes make square
+// lattices, except in a honeycomb.
+test "a transition is looked for just below each percolation limit, and not at it" {
+  (shape, couplings, limit) = each(
+    (Shape.honeycomb, [Number(1), 1, 1], Share(0.30296)),
+    (Shape.triangular, [Number(1), 1, 1], Share(0.5)),
+    (Shape.cubic, [Number(1), 1, 1], Share(0.688392)),
+    (Shape.square, [Number(1), 1, 0], Share(0.407254)),
+    (Shape.triangular, [Number(1), 0, 1], Share(0.407254)),
+    (Shape.cubic, [Number(0), 1, 1], Share(0.407254)),
+  )
+
+  grids = heating().grids.map(grid => Grid { ..grid, shape })
+  at_limit = Experiment { ..heating(), grids, couplings, vacancies: limit }
+  expect at_limit.transition(sound_runs(:wolff), :wolff) fails :falls_apart
+
+  just_below = Experiment { ..at_limit, vacancies: limit - Share.units(1) }
+  expect just_below.transition(sound_runs(:wolff), :wolff).best()?.temperature is not none
+}
+
 fn vacant_sites(run: Run) -> List<Bool> { run.last_sites.map(site => site is :vacant) }
 
 test "both methods get the same vacancies" (seed: Int, start: Start) {

@@ -69,3 +69,17 @@ Range: Tc is between 1.9 and 2.5, from the two largest sizes.
 Temperatures in that range were left out, so there's no closer estimate. Try more sweeps.
 Careful: where the vacancies fell can move that range. Try other seeds.
 END
+
+# A transition is looked for just below a percolation limit, and not at it.
+expect_ending --shape triangular --method wolff --sizes 4,6 --vacancies 0.499999 \
+  --sweeps 1000 T=2 T=1 <<'END'
+Transition, Wolff
+Sizes 4 and 6: the Binder cumulants don't clearly cross
+No estimate. If there's a transition, try more sweeps or other temperatures.
+END
+
+expect_ending --shape triangular --method wolff --sizes 4,6 --vacancies 0.5 \
+  --sweeps 1000 T=2 T=1 <<'END'
+Transition, Wolff
+No estimate: a large magnet of this kind is only lines or islands, which never order.
+END
