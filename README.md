@@ -72,7 +72,7 @@ written, 102 if memory was refused, and 141 if a pipe's reader left early, as `h
 - No transition is looked for in a chain, or with a negative coupling. One always is in another shape
   with no vacancies and all couplings positive. Which other magnets fall apart is only tested: at each
   percolation limit and a millionth below it, and against large lattices at seven shares of vacancies.
- from the lower of the counts for |m| and the energy, or from |m|
+- A reading's sample count comes from the lower of the counts for |m| and the energy, or from |m|
   alone if the energy is found never to change. Recording those two series, estimating their counts
   and rounding down are only tested.
 - Each size is run with each method, and has one reading for each step, in the schedule's order. A
