@@ -1,18 +1,7 @@
 # Notes
 
 ## Open questions about the spec
-- **What are "couplings"?** We take one for each direction of bond, so that a lattice can be
-  anisotropic. A negative one makes neighbors prefer to differ.
-- **Which couplings make cluster flips invalid?** Any negative one. Our clusters are made of
-  matching arrows, and the chance of crossing such a bond would be below zero. (Some textbooks
-  extend Wolff's method to these bonds, or to a field. We refuse both.)
-- **How few samples are too few?** Fewer than 100, unless the student chooses another number. If
-  one size or one visit falls short at a temperature, that temperature is left out for all sizes.
-- **Should several placings of vacancies be averaged?** We use one for each size, and warn. With 20%
-  vacant, sizes 8 and 16 give from 0.95 to 1.68, depending on the seed, each ±0.02 or so. Averaging would
-  give an honest error, and take that many times as long.
-- **Should a field sweep that doesn't close have a loop area?** `h=0.8..-1..1/0.1` and
-  `h=0..1..-1..0/0.1` have none. The alternative is the area where two branches overlap.
+None.
 
 ## Rules that must always hold
 1. The running counts of up arrows and mismatched neighbors equal a full recount.
@@ -29,12 +18,15 @@
 ## Other rules
 - Boltzmann's constant is 1. Temperatures are above 0. Numbers are exact, with at most 12 digits
   before the point and 6 after. They may have an exponent, as in `1e-3`.
+- There's a coupling for each axis, which is a direction of bond. A negative one makes neighbors prefer
+  to differ, and any negative one refuses cluster flips.
 - A range visits each of its turning points, and its last stride is cut short if need be.
 - A size is at least 2, and a lattice has fewer than 2³² sites. Sizes are reported in rising order.
   With periodic edges, size 2 joins a pair of arrows twice, except in a honeycomb.
 - Nothing else limits a run but memory: about 35 bytes for each site of each size and method, 40 for
   each sweep of one step, and 1 KB for each reading. Nothing is printed until the run ends.
-- The number of vacancies is the share of the sites, rounded down.
+- The number of vacancies is the share of the sites, rounded down. Each size keeps one placing of them,
+  and an estimate or a range for Tc comes with a warning about that.
 - Both methods get the same vacancies and first arrows. Adding a size or a method doesn't change the
   others' readings.
 - A Metropolis sweep tries as many random flips as there are arrows. A Wolff sweep flips a number of
@@ -43,6 +35,8 @@
   measured sweep flips eight times too many arrows, the later ones are shortened to match.
 - Independent samples are counted for |m| and for the energy, and the lower count stands. If |m| never
   changes, that's one sample. An energy that never changes is ignored.
+- Too few samples is fewer than 100, unless `--min-samples` gives another number. If one size or one
+  visit falls short at a temperature, that method leaves the temperature out for all sizes.
 - Susceptibility comes from the variance of |m|. Domains are counted on every tenth sweep.
 - `gain` is how many times more independent samples Wolff got than Metropolis, from as many sweeps.
 - Visits to one temperature are averaged for the transition. A crossing counts only if the larger size
@@ -50,5 +44,6 @@
   interpolated in ln(2/3 − U), where U is the Binder cumulant.
 - Only the two largest sizes give the estimate, or the range that stands in for it.
 - The memory table has a row for each stretch in which the field moves one way at one temperature. A
-  row has a loop area, −∮ m dh, if it returns to the field where the row before began.
+  row has a loop area, −∮ m dh, if it returns to the field where the row before began. A sweep that
+  doesn't close, such as `h=0.8..-1..1/0.1` or `h=0..1..-1..0/0.1`, has none.
 - The CSV has the readings only, without the transition or the memory table.
