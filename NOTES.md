@@ -14,6 +14,13 @@ None.
 5. The same command and seed give me the same report.
 6. My schedule runs in the order that I wrote it, and each step starts from the arrows that the last
    one left.
+7. Every placing of the vacancies counts once and equally, and is the run that its own seed gives
+   alone. Counting from 0, placing k has the seed plus 1000k.
+8. An averaged error is never below the scatter or the noise. The scatter is the standard deviation of
+   the N placings' values, with N − 1, over √N. The noise is the root of the sum of their squared
+   errors, over N.
+9. If any one placing has too few samples at a temperature, that method leaves it out for all of them,
+   and tells me.
 
 ## Other rules
 - Boltzmann's constant is 1. Temperatures are above 0. Numbers are exact, with at most 12 digits
@@ -25,8 +32,14 @@ None.
   With periodic edges, size 2 joins a pair of arrows twice, except in a honeycomb.
 - Nothing else limits a run but memory: about 35 bytes for each site of each size and method, 40 for
   each sweep of one step, and 1 KB for each reading. Nothing is printed until the run ends.
-- The number of vacancies is the share of the sites, rounded down. Each size keeps one placing of them,
-  and an estimate or a range for Tc comes with a warning about that.
+- The number of vacancies is the share of the sites, rounded down. A placing of them lasts for the
+  whole schedule. With one placing, an estimate or a range for Tc ends by suggesting `--placings 10`.
+  With two to four, it ends with a warning that they give only a rough idea of their scatter.
+- `--placings` is refused below 1, if the last seed wouldn't fit in a signed 64-bit number, and above 1
+  if `--vacancies` is 0. A share that's above 0 is accepted even if it rounds down to no vacancies.
+- With several placings, a row has the plain mean of each value, but the lowest `samples` and the
+  longest `tau`. Its Binder cumulant is missing if any placing's is. The memory table comes from the
+  averaged m, and a picture shows the first placing.
 - Both methods get the same vacancies and first arrows. Adding a size or a method doesn't change the
   others' readings.
 - A Metropolis sweep tries as many random flips as there are arrows. A Wolff sweep flips a number of
@@ -39,9 +52,14 @@ None.
   visit falls short at a temperature, that method leaves the temperature out for all sizes.
 - Susceptibility comes from the variance of |m|. Domains are counted on every tenth sweep.
 - `gain` is how many times more independent samples Wolff got than Metropolis, from as many sweeps.
-- Visits to one temperature are averaged for the transition. A crossing counts only if the larger size
-  is more ordered by three errors below it, and less ordered by three errors above it. It's
-  interpolated in ln(2/3 − U), where U is the Binder cumulant.
+  `errors apart` uses the noise alone, since both methods have the same placings.
+- For the transition, visits to one temperature are averaged within each placing, and then the placings
+  are averaged. A size has no cumulant there if one placing had none on any of its visits, or if every
+  placing was frozen.
+- A crossing counts only if the larger size is more ordered by three errors below it, and less ordered
+  by three errors above it. It's interpolated in ln(2/3 − U), where U is the Binder cumulant. Its error
+  combines two temperatures' weighted errors: as the root of their squares with one placing, and as
+  their sum with several.
 - Only the two largest sizes give the estimate, or the range that stands in for it.
 - The memory table has a row for each stretch in which the field moves one way at one temperature. A
   row has a loop area, −∮ m dh, if it returns to the field where the row before began. A sweep that
