@@ -1,4 +1,4 @@
-// Runs a schedule on each size of lattice.
+// Runs a schedule on each size of lattice, and each placing of its vacancies.
 part proofs/experiment
 
 import parallel
@@ -32,28 +32,49 @@ pub data Experiment {
   warmup: Warmup,
   sweeps: Positive,
   min_samples: Positive,
-  seed: Int,
+  seed: Int,  // the first placing's
+  placings: Positive,
+} where placing_seed(seed, placings - 1) is not none
+
+pub const seed_stride = 1000
+
+// Placings count from 0. Returns none if this one's seed is out of range.
+pub fn placing_seed(first_seed: Int, placing: Int) -> Int? {
+  Int.of(i128(first_seed) + i128(placing) * seed_stride)
+}
+
+pub fn Experiment.seeds(self) -> List<Int> {
+  claim result.size == @placings
+  claim every placing, seed in result { seed == @seed + 1000 * placing }
+
+  List.filled_by(
+    @placings,
+    placing => placing_seed(@seed, placing) else panic("the last seed is in range"),
+  )
 }
 
 // One magnet's way through the schedule, with a reading for each step.
 pub data Run {
   grid: Grid,
   method: Method,
+  seed: Int,  // which tells the placings apart
   arrow_count: Size,
   readings: List<Reading>,
   last_sites: List<Site>,
 }
 
-// Returns a run for each size and method, or refuses before it has flipped anything.
+// Returns a run for each size, method and placing, or refuses before it has flipped anything.
 pub fn Experiment.run(self) -> List<Run> {
   claim fails
     == (@methods.has(:wolff)
       and (@steps.any(step => step.field != 0) or @couplings.any(coupling => coupling < 0)))
 
-  // Each size is run with each method, and each run reads the schedule's steps in order.
+  // Each size is run with each method and each seed, and each run reads the schedule's steps in
+  // order.
   claim if succeeds {
-    result.map(run => (run.grid, run.method))
-      == @grids.flat_map(grid => @methods.map(method => (grid, method)))
+    result.map(run => (run.grid, run.method, run.seed)) == @grids.flat_map(
+      grid => @methods.flat_map(method => @seeds().map(seed => (grid, method, seed)))
+    )
   }
 
   claim if succeeds {
@@ -69,9 +90,14 @@ pub fn Experiment.run(self) -> List<Run> {
     prove wolff.is_valid(@conditions(@steps[0]))
   }
 
-  pairs = @grids.flat_map(grid => @methods.map(method => (grid, method)))
-  parallel.filled_by(pairs.size, at => @run_one(pairs[at].0, pairs[at].1))
+  seeds = @seeds()
+  jobs =
+    @grids.flat_map(grid => @methods.flat_map(method => seeds.map(seed => (grid, method, seed))))
+  parallel.filled_by(jobs.size, at => @alone(jobs[at].2).run_one(jobs[at].0, jobs[at].1))
 }
+
+// The experiment that has just this seed's placing.
+fn Experiment.alone(self, seed: Int) -> Experiment { Experiment { ..self, seed, placings: 1 } }
 
 // Why a crossing of the sizes' curves wouldn't be a transition.
 pub type NoTransition = negative_coupling | falls_apart
@@ -181,7 +207,7 @@ fn Experiment.conditions(self, step: Step) -> Conditions {
 
 fn Experiment.run_one(self, grid: Grid, method: Method) -> Run {
   proved require method is :metropolis or every step in @steps { wolff.is_valid(@conditions(step)) }
-  claim result.grid == grid and result.method == method
+  claim result.grid == grid and result.method == method and result.seed == @seed
   claim result.readings.map(reading => reading.step) == @steps
 
   // The first flips draw on this size and method's own stream.
@@ -214,6 +240,7 @@ fn Experiment.run_one(self, grid: Grid, method: Method) -> Run {
   Run {
     grid,
     method,
+    seed: @seed,
     arrow_count: magnet.arrow_count(),
     readings,
     last_sites: picture.sites(specimen.occupied, magnet.is_up),

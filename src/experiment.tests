@@ -159,6 +159,29 @@ test "a run repeats exactly, whatever other sizes and methods there are" (seed: 
   }
 }
 
+test "each placing is run once, just as its own seed is alone" (seed: i32, start: Start) {
+  single = Experiment { ..heating(), vacancies: 0.2, start, seed }
+  var expected = List<Run>()
+  for grid in single.grids {
+    for method in single.methods {
+      for offset in [0, 1000, 2000] {
+        alone = Experiment { ..single, grids: [grid], methods: [method], seed: Int(seed) + offset }
+        expected.append(alone.run())
+      }
+    }
+  }
+
+  expect Experiment { ..single, placings: 3 }.run() == expected
+}
+
+test placing_seed {
+  -1500, 2                                => 500
+  Int.max_value() - 1000, 1               => Int.max_value()
+  Int.max_value() - 999, 1                => none
+  Int.min_value(), 10_000_000_000_000_000 => 776_627_963_145_224_192
+  Int.min_value(), Int.max_value()        => none
+}
+
 // The errors of a crossing, and of the gap between the methods, take their runs to be independent.
 test "no two sizes, methods or seeds share their random numbers" {
   var first_draws = Set<Int>()

@@ -62,6 +62,7 @@ pub fn Options.experiment(self) -> Experiment {
     sweeps: @sweeps,
     min_samples: @min_samples,
     seed: @seed,
+    placings: 1,
   }
 }
 

@@ -36,6 +36,7 @@ pub fn heating() -> Experiment {
     sweeps: 10,
     min_samples: 100,
     seed: 1,
+    placings: 1,
   }
 }
 
@@ -59,5 +60,5 @@ pub fn made_up_reading(size: Int, step: Step, crossing: F64, samples: Int) -> Re
 }
 
 pub fn made_up_run(size: Int, method: Method, readings: [Reading]) -> Run {
-  Run { grid: square(size), method, arrow_count: size * size, readings, last_sites: [] }
+  Run { grid: square(size), method, seed: 1, arrow_count: size * size, readings, last_sites: [] }
 }
