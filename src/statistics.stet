@@ -21,6 +21,18 @@ pub fn average(estimates: [Estimate]) -> Estimate {
   }
 }
 
+// Like `average`, for estimates whose true values differ too. The error is the larger of their
+// scatter and their noise, and not the two combined, since the scatter already includes the noise.
+pub fn average_with_scatter(estimates: [Estimate]) -> Estimate {
+  if estimates is [only] { return only }
+
+  Estimate { value, error: noise } = average(estimates)
+  count = F64(estimates.size)
+  squares = math.sum_of(estimates, estimate => (estimate.value - value).powi(2))
+  scatter = (squares / (count - 1.0)).sqrt() / count.sqrt()
+  Estimate { value, error: max(scatter, noise) }
+}
+
 // `independent` is how many independent samples would give as small an error.
 pub data Summary { mean: Estimate, independent: F64, varies: Bool }
 

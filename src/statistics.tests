@@ -42,3 +42,31 @@ test "a series is worth at least one sample, and no more than it has" (first: i8
 }
 
 expect summarize(List.filled_by(64, i => F64(i % 2))).independent == 64.0
+
+fn with_errors(values: [F64], error: F64) -> List<Estimate> {
+  values.map(value => Estimate { value, error })
+}
+
+test "an average's error is the scatter or the noise, whichever is larger" {
+  // These have a standard deviation of 2, and so a scatter of 1.
+  values = [2.0, 2.0, 2.0, 6.0]
+  expect average_with_scatter(with_errors(values, 1.5)) == Estimate { value: 3.0, error: 1.0 }
+  expect average_with_scatter(with_errors(values, 2.5)) == Estimate { value: 3.0, error: 1.25 }
+  expect average_with_scatter(with_errors([7.0], 0.3)) == Estimate { value: 7.0, error: 0.3 }
+}
+
+// The model uses whole numbers, and the sum of squares in place of deviations from the mean.
+test "each estimate counts equally, however sure it is" (first: (i8, u8), rest: List<(i8, u8)>) {
+  if rest.is_empty() { return }
+
+  drawn = rest + [first]
+  (n, total) = (drawn.size, drawn.sum(pair => Int(pair.0)))
+  scatter_squared =
+    F64(n * drawn.sum(pair => Int(pair.0).pow(2)) - total * total) / F64(n * n * (n - 1))
+  noise_squared = F64(drawn.sum(pair => Int(pair.1).pow(2))) / F64(n * n)
+
+  found =
+    average_with_scatter(drawn.map(pair => Estimate { value: F64(pair.0), error: F64(pair.1) }))
+  expect found.value.is_near(F64(total) / F64(n), 1e-9)
+  expect found.error.is_near(max(scatter_squared, noise_squared).sqrt(), 1e-9)
+}
