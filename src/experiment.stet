@@ -127,7 +127,12 @@ pub fn Experiment.transition(self, runs: [Run], method: Method) -> Finding {
   claim if succeeds {
     identical(
       result,
-      transition.locate(@grids.map(grid => grid.size), points(runs, method), @min_samples),
+      transition.locate(
+        @grids.map(grid => grid.size),
+        points(runs, method),
+        @min_samples,
+        @placings,
+      ),
     )
   }
 
@@ -142,7 +147,7 @@ pub fn Experiment.transition(self, runs: [Run], method: Method) -> Finding {
     points_fall_short(runs, method, temperature, @min_samples)
   }
 
-  transition.locate(@grids.map(grid => grid.size), gathered, @min_samples)
+  transition.locate(@grids.map(grid => grid.size), gathered, @min_samples, @placings)
 }
 
 // Islands and lines have no order at any temperature. Their curves can still cross, because each
@@ -153,7 +158,8 @@ fn Experiment.falls_apart(self) -> Bool {
   @vacancies >= geometry.vacancy_limit(shape, bonded_axes)
 }
 
-// Whether this method had too few samples at this temperature, at any size or visit with no field.
+// Whether this method had too few samples at this temperature, at any size, placing or visit with
+// no field.
 pub spec fn falls_short(
   runs: [Run],
   method: Method,
@@ -181,6 +187,7 @@ fn points(runs: [Run], method: Method) -> List<Point> {
       if run.method != method or reading.step.field != 0 { continue }
       found.push(Point {
         size: run.grid.size,
+        seed: run.seed,
         temperature: reading.step.temperature,
         binder: reading.binder,
         samples: reading.independent_samples,
@@ -195,6 +202,7 @@ spec fn expected_points(run: Run, method: Method) -> [Point] {
   if run.method != method { return [] }
   run.readings.filter(reading => reading.step.field == 0).map(reading => Point {
     size: run.grid.size,
+    seed: run.seed,
     temperature: reading.step.temperature,
     binder: reading.binder,
     samples: reading.independent_samples,

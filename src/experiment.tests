@@ -59,6 +59,22 @@ test "a temperature that's one sample short at one size is listed, and leaves on
   expect lenient.best() is some(closer) and closer.above == 2.2
 }
 
+test "a temperature that's short in one placing is left out for all, whatever they measured" {
+  (short_seed, short_size) = (each(1, 1001, 2001), each(4, 6))
+  var runs = List<Run>()
+  for seed in [1, 1001, 2001] {
+    for run in sound_runs(:wolff) {
+      samples = if seed == short_seed and run.grid.size == short_size { 99 } else { 100 }
+      stray = made_up_reading(run.grid.size, Step { temperature: 2.2, field: 0 }, 2.1, samples)
+      runs.push(Run { ..run, seed, readings: run.readings + [stray] })
+    }
+  }
+
+  crossing = Crossing { temperature: none, below: 2, above: 2.5 }
+  expect Experiment { ..heating(), placings: 3 }.transition(runs, :wolff)
+    == Finding { left_out: [2.2], comparisons: [Comparison { smaller: 4, larger: 6, crossing }] }
+}
+
 // Whether the bonds that have a coupling join the average arrow to a sheet's worth of others.
 fn holds_together(magnet: Magnet, size: Int, couplings: Couplings) -> Bool {
   var groups = graph.UnionFind.new()

@@ -3,8 +3,9 @@
 import ./schedule { Number }
 import ./statistics { Estimate }
 
-// One size's reading at one visit to a temperature, with no field.
-pub data Point { size: Int, temperature: Number, binder: Estimate?, samples: Int }
+// One size's reading at one visit to a temperature, with no field. The seed says which placing of
+// the vacancies it's from.
+pub data Point { size: Int, seed: Int, temperature: Number, binder: Estimate?, samples: Int }
 
 // The larger size is clearly more ordered at `below`, and clearly less so at `above`. The
 // temperature is none if one between those was left out.
@@ -13,7 +14,7 @@ pub data Crossing { temperature: Estimate?, below: Number, above: Number }
 pub data Comparison { smaller: Int, larger: Int, crossing: Crossing? }
 pub data Finding { left_out: List<Number>, comparisons: List<Comparison> }
 
-// Whether any size had too few samples, on any visit to this temperature.
+// Whether any size had too few samples, in any placing, on any visit to this temperature.
 pub spec fn is_undersampled(points: [Point], temperature: Number, min_samples: Int) -> Bool {
   any point in points {
     point.temperature == temperature and point.samples < min_samples
@@ -21,7 +22,7 @@ pub spec fn is_undersampled(points: [Point], temperature: Number, min_samples: I
 }
 
 // Compares each size with the next. `sizes` has to rise.
-pub fn locate(sizes: [Int], points: [Point], min_samples: Int) -> Finding {
+pub fn locate(sizes: [Int], points: [Point], min_samples: Int, placings: Int) -> Finding {
   claim every temperature: Number {
     result.left_out.has(temperature) == is_undersampled(points, temperature, min_samples)
   }
@@ -40,6 +41,7 @@ pub fn locate(sizes: [Int], points: [Point], min_samples: Int) -> Finding {
   spec unaffected = compare(
     sizes,
     points.filter(point => not is_undersampled(points, point.temperature, min_samples)),
+    placings,
   )
   claim result.comparisons.size == unaffected.size
   claim every at, comparison in result.comparisons {
@@ -49,7 +51,7 @@ pub fn locate(sizes: [Int], points: [Point], min_samples: Int) -> Finding {
   left_out = undersampled(points, min_samples)
   kept = points.filter(point => not left_out.has(point.temperature))
   listed = left_out.keys()
-  comparisons = compare(sizes, kept).map(comparison => withhold_value(comparison, listed))
+  comparisons = compare(sizes, kept, placings).map(comparison => withhold_value(comparison, listed))
   Finding { left_out: listed, comparisons }
 }
 
@@ -88,7 +90,7 @@ fn undersampled(points: [Point], min_samples: Int) -> Set<Number> {
 // sizes give the estimate.
 pub fn Finding.best(self) -> Crossing? { @comparisons.last()?.crossing }
 
-fn compare(sizes: [Int], points: [Point]) -> List<Comparison> {
+fn compare(sizes: [Int], points: [Point], placings: Int) -> List<Comparison> {
   claim every comparison in result {
     if comparison.crossing is some(crossing) { crossing.temperature is not none }
   }
@@ -99,7 +101,7 @@ fn compare(sizes: [Int], points: [Point]) -> List<Comparison> {
     comparisons.push(Comparison {
       smaller,
       larger,
-      crossing: find_crossing(leads(points, smaller, larger)),
+      crossing: find_crossing(leads(points, smaller, larger), placings),
     })
   }
 
@@ -120,29 +122,44 @@ fn leads(points: [Point], smaller: Int, larger: Int) -> List<Lead> {
   found.sorted_by(lead => lead.temperature)
 }
 
-// Returns ln(2/3 - U), with U averaged over this size's visits. It crosses where U does, but it's
+// Returns ln(2/3 - U), with U averaged over this size's placings. It crosses where U does, but it's
 // far straighter, so a coarse schedule biases the estimate much less. A frozen magnet has none.
 fn disorder(points: [Point], size: Int) -> Estimate? {
-  binders = points.filter_map(point => if point.size == size { point.binder } else { none })
-  if binders.is_empty() { return none }
+  binders = try placing_binders(points.filter(point => point.size == size))
 
-  binder = statistics.average(binders)
+  // This looks at their own errors, since rounding alone gives frozen placings a scatter.
+  if binders.all(binder => binder.error == 0.0) { return none }
+
+  binder = statistics.average_with_scatter(binders)
   gap = 2.0 / 3.0 - binder.value
-  if gap <= 0.0 or binder.error == 0.0 { return none }
+  if gap <= 0.0 { return none }
   Estimate { value: gap.ln(), error: binder.error / gap }
+}
+
+// Each placing's cumulant, averaged over its visits, so that a second visit never counts as another
+// placing. Returns none if any placing has none.
+fn placing_binders(points: [Point]) -> List<Estimate>? {
+  var found = List<Estimate>()
+  for _, visits in points.group_by(point => point.seed) {
+    binders = visits.filter_map(visit => visit.binder)
+    if binders.is_empty() { return none }
+    found.push(statistics.average(binders))
+  }
+
+  found
 }
 
 // Far from the transition the curves touch, and noise makes them cross. So a crossing only counts
 // between leads that are this many errors from zero.
 const clear_margin = 3.0
 
-fn find_crossing(leads: [Lead]) -> Crossing? {
+fn find_crossing(leads: [Lead], placings: Int) -> Crossing? {
   var last_ordered: Int? = none
   for at, lead in leads {
     margin = clear_margin * lead.amount.error
     if lead.amount.value > margin { last_ordered = at }
     if lead.amount.value < -margin and last_ordered is some(start) {
-      return interpolate(leads[start..at + 1])
+      return interpolate(leads[start..at + 1], placings)
     }
   }
 
@@ -151,7 +168,7 @@ fn find_crossing(leads: [Lead]) -> Crossing? {
 
 // The first lead is positive and the last negative. Noise may change the sign several times between
 // them, and then the estimate is midway, with an error that reaches the outer changes.
-fn interpolate(leads: [Lead]) -> Crossing {
+fn interpolate(leads: [Lead], placings: Int) -> Crossing {
   (first, last) = (leads[0], leads[leads.size - 1])
   slope = (first.amount.value - last.amount.value) / F64(last.temperature - first.temperature)
 
@@ -160,9 +177,14 @@ fn interpolate(leads: [Lead]) -> Crossing {
     (a, b) = (leads[at - 1], leads[at])
     if (a.amount.value > 0.0) == (b.amount.value > 0.0) { continue }
     share = a.amount.value / (a.amount.value - b.amount.value)
+
+    // Where the vacancies fell moves both temperatures' leads the same way, so errors that cover
+    // that add up.
+    (from_a, from_b) = ((1.0 - share) * a.amount.error, share * b.amount.error)
+    joint_error = if placings > 1 { from_a + from_b } else { from_a.hypot(from_b) }
     zeros.push(Estimate {
       value: F64(a.temperature) + share * F64(b.temperature - a.temperature),
-      error: ((1.0 - share) * a.amount.error).hypot(share * b.amount.error) / slope,
+      error: joint_error / slope,
     })
   }
 

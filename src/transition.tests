@@ -3,6 +3,7 @@ fn ideal(size: Int, temperature: Number) -> Point {
   gap = 0.05 * (F64(size) * (F64(temperature) - 2.25) / 8.0).exp()
   Point {
     size,
+    seed: 1,
     temperature,
     binder: Estimate { value: 2.0 / 3.0 - gap, error: gap / 100.0 },
     samples: 100,
@@ -18,7 +19,7 @@ fn estimate_of(crossing: Crossing?) -> Estimate { crossing?.temperature else pan
 
 test "the curves' crossing is found, in any order and with repeated visits" {
   points = curves([8, 16, 32], [2.6, 2, 2.4, 2.2, 2.4])
-  finding = locate([8, 16, 32], points, 100)
+  finding = locate([8, 16, 32], points, 100, placings: 1)
   expect finding.left_out.is_empty()
   expect finding.comparisons.map(pair => (pair.smaller, pair.larger)) == [(8, 16), (16, 32)]
   expect finding.best() == finding.comparisons[1].crossing
@@ -38,15 +39,15 @@ test "whatever an undersampled temperature measured, it has no effect" (value: i
 
   sound = curves([8, 16], [2, 2.5])
   binder = Estimate { value: F64(value) / 200.0, error: 1e-6 }
-  wild = Point { size: 16, temperature, binder, samples: 99 }
+  wild = Point { size: 16, seed: 1, temperature, binder, samples: 99 }
 
   // The other size and the other visit have enough samples, and are left out with it.
   others: List<Point> = [Point { ..ideal(8, temperature), binder }, ideal(16, temperature), wild]
-  finding = locate([8, 16], sound + others, 100)
+  finding = locate([8, 16], sound + others, 100, placings: 1)
   expect finding.left_out == [temperature]
 
   // Its being left out withholds the value, if it's inside the range.
-  estimate = estimate_of(locate([8, 16], sound, 100).best())
+  estimate = estimate_of(locate([8, 16], sound, 100, placings: 1).best())
   crossing = Crossing {
     temperature: if temperature < 2.5 { none } else { estimate },
     below: 2,
@@ -57,25 +58,27 @@ test "whatever an undersampled temperature measured, it has no effect" (value: i
 }
 
 test "there's no estimate without two sizes and both sides of the transition" {
-  expect locate([8, 16], [], 100).best() is none
-  expect locate([8], curves([8], [2, 2.5]), 100).best() is none
-  expect locate([8, 16], curves([8, 16], [2.3, 2.5]), 100).best() is none
-  expect locate([8, 16], curves([8, 16], [2, 2.2]), 100).best() is none
-  expect locate([8, 16], curves([8, 16], [2, 2.5]), 101).best() is none
+  expect locate([8, 16], [], 100, placings: 1).best() is none
+  expect locate([8], curves([8], [2, 2.5]), 100, placings: 1).best() is none
+  expect locate([8, 16], curves([8, 16], [2.3, 2.5]), 100, placings: 1).best() is none
+  expect locate([8, 16], curves([8, 16], [2, 2.2]), 100, placings: 1).best() is none
+  expect locate([8, 16], curves([8, 16], [2, 2.5]), 101, placings: 1).best() is none
 }
 
 test "a crossing of small sizes isn't the estimate if the largest don't cross" {
-  finding = locate([8, 16, 32], curves([8, 16], [2, 2.5]) + curves([32], [2.5]), 100)
+  finding = locate([8, 16, 32], curves([8, 16], [2, 2.5]) + curves([32], [2.5]), 100, placings: 1)
   expect finding.comparisons[0].crossing is not none
   expect finding.best() is none
 }
 
 // Leads at the temperatures 1, 2, 3 and so on, each with an error of 1.
-fn crossing_for(amounts: [F64]) -> Crossing? {
-  find_crossing(List.filled_by(amounts.size, at => Lead {
+fn crossing_for(amounts: [F64], placings: Int = 1) -> Crossing? {
+  made_up = List.filled_by(amounts.size, at => Lead {
     temperature: Number(at + 1),
     amount: Estimate { value: amounts[at], error: 1.0 },
-  }))
+  })
+
+  find_crossing(made_up, placings)
 }
 
 test "noise isn't taken for a crossing" {
@@ -117,4 +120,45 @@ test "a frozen magnet, or one with no magnetization, says nothing about order" {
   for binder in [Estimate { value: 2.0 / 3.0, error: 0.01 }, Estimate { value: 0.5, error: 0.0 }] {
     expect disorder([Point { ..ideal(8, 1), binder }], 8) is none
   }
+}
+
+fn visit(seed: Int, value: F64, error: F64) -> Point {
+  Point { ..ideal(8, 2), seed, binder: Estimate { value, error } }
+}
+
+test "visits are averaged within each placing, and a second one is never another placing" {
+  // The placings have 0.4 and 0.6, and so a scatter of 0.1.
+  points: List<Point> = [visit(1, 0.3, 0.01), visit(1001, 0.6, 0.01), visit(1, 0.5, 0.01)]
+  found = disorder(each(points, points + points), 8) else panic("no disorder")
+  expect found.value.is_near((1.0 / 6.0).ln(), 1e-9)
+  expect found.error.is_near(6.0 * 0.1, 1e-9)
+}
+
+test "placings that agree still have their noise" {
+  points: List<Point> = [visit(1, 0.5, 0.02), visit(1001, 0.5, 0.02)]
+  found = disorder(points + points, 8) else panic("no disorder")
+  expect found.error.is_near(6.0 * 0.01, 1e-9)
+}
+
+test "a placing with no cumulant on any visit leaves its size with none" {
+  lacking = Point { ..ideal(8, 2), seed: 1001, binder: none }
+  expect disorder([ideal(8, 2), lacking], 8) is none
+  expect disorder([ideal(8, 2), lacking, visit(1001, 0.5, 0.01)], 8) is not none
+  expect disorder([ideal(16, 2), lacking], 16) is not none
+}
+
+test "a frozen placing counts, unless they're all frozen" {
+  frozen = visit(1, 2.0 / 3.0, 0.0)
+  found = disorder([frozen, visit(1001, 1.0 / 3.0, 0.01)], 8) else panic("no disorder")
+  expect found.value.is_near((1.0 / 6.0).ln(), 1e-9)
+  expect disorder([frozen, visit(1001, 2.0 / 3.0 - 2.0 * F64.epsilon(), 0.0)], 8) is none
+}
+
+test "with several placings, the two temperatures' weighted errors are added" {
+  expect estimate_of(crossing_for([12.0, -4.0], placings: 2)).error.is_near(1.0 / 16.0, 1e-9)
+  expect estimate_of(crossing_for([12.0, -4.0])).error.is_near(F64(0.25).hypot(0.75) / 16.0, 1e-9)
+
+  // The reach of several changes of sign still comes in as a square.
+  wavering = estimate_of(crossing_for([9.0, 1.0, -1.0, 1.0, -1.0, -9.0], placings: 2))
+  expect wavering.error.is_near((1.0 / 3.6).hypot(1.0), 1e-9)
 }
