@@ -6,6 +6,7 @@ import io
 import system
 import ./export
 import ./options { Options }
+import ./placings
 import ./report
 
 fn complain(exit_code: u8, message: Str) -> u8 {
@@ -17,7 +18,7 @@ fn main() -> u8 {
   experiment = chosen.experiment() catch e { return complain(2, e.message) }
   runs = experiment.run() catch reason { return complain(2, report.refusal(reason)) }
   output = if chosen.csv {
-    export.csv(runs)
+    export.csv(placings.averages(runs, experiment.placings))
   } else {
     report.text(experiment, runs, with_pictures: chosen.picture)
   }

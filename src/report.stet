@@ -1,8 +1,9 @@
 // The results as text for a person to read.
 import unicode
-import ./experiment { Experiment, Method, NoTransition, Run }
+import ./experiment { Experiment, Method, NoTransition, Run, seed_stride }
 import ./hysteresis { Branch }
 import ./picture { Site }
+import ./placings
 import ./reading { Reading }
 import ./schedule { show }
 import ./statistics { Estimate }
@@ -10,18 +11,21 @@ import ./transition { Comparison, Crossing, Finding }
 import ./wolff
 
 pub fn text(experiment: Experiment, runs: [Run], with_pictures: Bool) -> Text {
+  averages = placings.averages(runs, experiment.placings)
   var sections: List<Text> = [heading(experiment)]
-  for run in runs { sections.push(readings_table(run, experiment.min_samples)) }
-  sections.push(legend(experiment.min_samples))
+  for run in averages { sections.push(readings_table(run, experiment.min_samples)) }
+  sections.push(legend(experiment))
 
-  if with_pictures { sections.extend(runs.map(run => picture_section(run))) }
+  if with_pictures {
+    sections.extend(averages.map(run => picture_section(run, experiment.placings)))
+  }
 
-  for run in runs {
+  for run in averages {
     if memory_table(run) is some(table) { sections.push(table) }
   }
 
   for of_size in runs.chunks_by(run => run.grid.size) {
-    if of_size is [single, cluster] {
+    if of_size.chunks(experiment.placings).list() is [single, cluster] {
       sections.push(methods_table(single, cluster, experiment.min_samples))
     }
   }
@@ -53,11 +57,18 @@ fn heading(experiment: Experiment) -> Text {
     ""
   }
 
-  """
+  var said = """
     Ising model: {grid.shape.name} lattice, {grid.edges.name} edges, couplings {couplings}, vacancies {experiment.vacancies.text().without_trailing_zeros()}
     Start {experiment.start.name}, seed {experiment.seed}. Each step discards {experiment.warmup.with_noun("sweep", "sweeps")} and measures {experiment.sweeps.with_commas()}.{extra}
 
     """
+  if experiment.placings > 1 {
+    seeds = experiment.seeds()
+    said += "Averages over {seeds.size.with_commas()} placings of the vacancies,"
+    said += " with seeds {seeds[0]} to {seeds[seeds.size - 1]} in strides of {seed_stride}.\n"
+  }
+
+  said
 }
 
 fn readings_table(run: Run, min_samples: Int) -> Text {
@@ -91,19 +102,25 @@ fn marked_samples(reading: Reading, min_samples: Int) -> Text {
   "{mark}{reading.independent_samples}"
 }
 
-fn legend(min_samples: Int) -> Text {
-  """
+fn legend(experiment: Experiment) -> Text {
+  var said = """
     m, energy, heat capacity and susceptibility are per arrow. ± is one standard error.
     domains: how many groups of matching arrows. largest: the biggest one's share of the arrows.
     tau: the autocorrelation time, in sweeps. samples: how many were effectively independent.
-    * marks fewer than {min_samples} samples. Don't trust that row's errors.
+    * marks fewer than {experiment.min_samples} samples. Don't trust that row's errors.
 
     """
+  if experiment.placings > 1 {
+    said += "± also covers the scatter between placings. tau and samples are the worst placing's.\n"
+  }
+
+  said
 }
 
-fn picture_section(run: Run) -> Text {
+fn picture_section(run: Run, placing_count: Int) -> Text {
   part = if run.grid.shape is :cubic { ", first layer" } else { "" }
-  "Last state, size {run.grid.size}{part}, {run.method.title}: {Site.up.glyph} up, {Site.down.glyph} down\n"
+  placing = if placing_count > 1 { ", first placing" } else { "" }
+  "Last state, size {run.grid.size}{part}, {run.method.title}{placing}: {Site.up.glyph} up, {Site.down.glyph} down\n"
     + picture.draw(run.grid, run.last_sites)
 }
 
@@ -132,21 +149,30 @@ fn branch_row(branch: Branch) -> List<Text> {
   ]
 }
 
-fn methods_table(single: Run, cluster: Run, min_samples: Int) -> Text {
+// Takes one size's runs, with each method's placings.
+fn methods_table(single: [Run], cluster: [Run], min_samples: Int) -> Text {
   header = [
     "T", "Metropolis |m|", "Wolff |m|", "errors apart", "Metropolis samples", "Wolff samples",
     "gain",
   ]
   rows = List.filled_by(
-    single.readings.size,
-    at => methods_row(single.readings[at], cluster.readings[at], min_samples),
+    single[0].readings.size,
+    at => methods_row(
+      placings.readings_at(single, at),
+      placings.readings_at(cluster, at),
+      min_samples,
+    ),
   )
 
-  "Single flips against cluster flips, size {single.grid.size}\n" + columns(header, rows)
+  "Single flips against cluster flips, size {single[0].grid.size}\n" + columns(header, rows)
 }
 
-fn methods_row(single: Reading, cluster: Reading, min_samples: Int) -> List<Text> {
-  gap = single.absolute_magnetization.minus(cluster.absolute_magnetization)
+fn methods_row(singles: [Reading], clusters: [Reading], min_samples: Int) -> List<Text> {
+  (single, cluster) = (placings.average(singles), placings.average(clusters))
+
+  // Both methods have the same placings, so their scatter can't explain a gap. Only noise can.
+  gap = statistics.average(singles.map(reading => reading.absolute_magnetization))
+    .minus(statistics.average(clusters.map(reading => reading.absolute_magnetization)))
   [
     show(single.step.temperature),
     with_error(single.absolute_magnetization, 3),

@@ -1,3 +1,4 @@
+import ./geometry { Grid }
 import ./samples { heating, made_up_reading, made_up_run, square }
 import ./schedule { Number, Step }
 
@@ -171,7 +172,57 @@ test "the methods are compared by their joint error and their correlation times"
     independent_samples: 200,
   }
 
-  expect methods_row(single, cluster, 100).join(" ") == "2 0.600±0.040 0.700±0.030 2.0 *25 200 8.0x"
+  expect methods_row([single], [cluster], 100).join(" ")
+    == "2 0.600±0.040 0.700±0.030 2.0 *25 200 8.0x"
+}
+
+test "over several placings, the methods' errors cover the scatter, but their gap's doesn't" {
+  base = made_up_reading(4, heating().steps[0], 2.25, 100)
+  singles = [(0.4, 12.0, 25), (0.8, 3.0, 100)].map(((value, tau, samples)) => Reading {
+    ..base,
+    absolute_magnetization: Estimate { value, error: 0.05 },
+    correlation_time: tau,
+    independent_samples: samples,
+  })
+
+  clusters = [0.6, 0.8].map(value => Reading {
+    ..base,
+    absolute_magnetization: Estimate { value, error: 0.05 },
+  })
+
+  expect methods_row(singles, clusters, 100).join(" ")
+    == "2 0.600±0.200 0.700±0.100 2.0 *25 100 12.0x"
+}
+
+test "the heading, the legend and a picture's title say when there are several placings" {
+  cube = Grid { ..square(2), shape: :cubic }
+  one = Experiment { ..heating(), grids: [cube], methods: [:wolff], vacancies: 0.2, seed: -7 }
+  two = Experiment { ..one, placings: 2 }
+  expect heading(two)
+    == heading(one)
+      + "Averages over 2 placings of the vacancies, with seeds -7 to 993 in strides of 1000.\n"
+  expect legend(two)
+    == legend(one)
+      + "± also covers the scatter between placings. tau and samples are the worst placing's.\n"
+
+  first = picture_section(one.run()[0], 1)
+  expect first.starts_with("Last state, size 2, first layer, Wolff: ")
+  expect text(two, two.run(), with_pictures: true).count(first.replace(":", ", first placing:"))
+    == 1
+}
+
+test "the memory table comes from the averaged m" {
+  steps = [Number(1), -1].map(field => Step { temperature: 1, field })
+  runs = [[1.0, -1.0], [0.5, 0.5]].map(
+    values => made_up_run(4, :metropolis, List.filled_by(2, at => Reading {
+      ..made_up_reading(4, steps[at], 2.25, 100),
+      magnetization: Estimate { value: values[at], error: 0.0 },
+    }))
+  )
+
+  // It falls from 0.75 to -0.25, though the second placing never turns.
+  report = text(Experiment { ..heating(), steps, placings: 2 }, runs, with_pictures: false)
+  expect report.lines().last()?.words().list().join(" ") == "1 1 -1 0.250 -0.500 -"
 }
 
 test "sizes that don't cross give no estimate" {
