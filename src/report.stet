@@ -202,7 +202,7 @@ fn transition_section(experiment: Experiment, runs: [Run], method: Method) -> Te
     )
   }
 
-  title + lines.join("\n") + "\n" + conclusion(finding, has_vacancies: experiment.vacancies > 0)
+  title + lines.join("\n") + "\n" + conclusion(experiment, finding)
 }
 
 table explanation(reason: NoTransition) -> Str {
@@ -210,30 +210,39 @@ table explanation(reason: NoTransition) -> Str {
   :falls_apart       => "a large magnet of this kind is only lines or islands, which never order"
 }
 
-fn conclusion(finding: Finding, has_vacancies: Bool) -> Text {
-  crossing = finding.best()
-    else return "No estimate. If there's a transition, try more sweeps or other temperatures.\n"
-
-  estimate = crossing.temperature else return range_conclusion(crossing, has_vacancies)
-
-  var said = "Estimate: Tc = {with_error(estimate, 3)}, from the two largest sizes.\n"
-  said += "The error covers noise, but not the bias from small sizes or wide strides.\n"
-  if has_vacancies {
-    said += "Careful: where the vacancies fell can matter more than that error. Try other seeds.\n"
+fn conclusion(experiment: Experiment, finding: Finding) -> Text {
+  is_averaged = experiment.placings > 1
+  crossing = finding.best() else {
+    more = if is_averaged { "more placings, more sweeps" } else { "more sweeps" }
+    return "No estimate. If there's a transition, try {more} or other temperatures.\n"
   }
 
-  said
+  estimate = crossing.temperature else return range_conclusion(experiment, crossing)
+
+  covered = if is_averaged { "noise and where the vacancies fell" } else { "noise" }
+  var said = "Estimate: Tc = {with_error(estimate, 3)}, from the two largest sizes.\n"
+  said += "The error covers {covered}, but not the bias from small sizes or wide strides.\n"
+  said + vacancy_warning(experiment, effect: "matter more than that error")
 }
 
-fn range_conclusion(crossing: Crossing, has_vacancies: Bool) -> Text {
+fn range_conclusion(experiment: Experiment, crossing: Crossing) -> Text {
   var said = "Range: Tc is between {ends(crossing)}, from the two largest sizes.\n"
   said += "Temperatures in that range were left out, so there's no closer estimate."
   said += " Try more sweeps.\n"
-  if has_vacancies {
-    said += "Careful: where the vacancies fell can move that range. Try other seeds.\n"
-  }
+  said + vacancy_warning(experiment, effect: "move that range")
+}
 
-  said
+const enough_placings = 5
+
+// The last line of an estimate or a range, or nothing if it needs no warning.
+fn vacancy_warning(experiment: Experiment, effect: Str) -> Text {
+  if experiment.vacancies == 0 or experiment.placings >= enough_placings {
+    ""
+  } else if experiment.placings == 1 {
+    "Careful: where the vacancies fell can {effect}. Try --placings 10.\n"
+  } else {
+    "Careful: fewer than {enough_placings} placings give only a rough idea of their scatter. Try more.\n"
+  }
 }
 
 fn crossing_line(comparison: Comparison) -> Text {

@@ -15,10 +15,40 @@ test "an estimate says when it's less sure than its error" {
     comparisons: [Comparison { smaller: 8, larger: 16, crossing }],
   }
 
-  expect conclusion(sure, false).starts_with("Estimate: Tc = 2.400±0.030")
-  expect not conclusion(sure, false).contains("Careful")
-  expect conclusion(sure, true).starts_with(conclusion(sure, false))
-  expect conclusion(sure, true).contains("Careful: where the vacancies fell")
+  diluted = Experiment { ..heating(), vacancies: 0.1 }
+  expect conclusion(heating(), sure).starts_with("Estimate: Tc = 2.400±0.030")
+  expect not conclusion(heating(), sure).contains("Careful")
+  expect conclusion(diluted, sure).starts_with(conclusion(heating(), sure))
+  expect conclusion(diluted, sure).contains("Careful: where the vacancies fell")
+}
+
+test "with several placings, only an estimate or a range from fewer than five has a warning" {
+  (count, is_few) = each((2, true), (4, true), (5, false))
+  experiment = Experiment { ..heating(), vacancies: 0.1, placings: count }
+  warning = if is_few {
+    "Careful: fewer than 5 placings give only a rough idea of their scatter. Try more.\n"
+  } else {
+    ""
+  }
+
+  range = Crossing { temperature: none, below: 2.1, above: 2.6 }
+  expect conclusion(experiment, finding_with(range))
+    == "Range: Tc is between 2.1 and 2.6, from the two largest sizes.\n"
+      + "Temperatures in that range were left out, so there's no closer estimate. Try more sweeps.\n"
+      + warning
+
+  valued = Crossing { ..range, temperature: Estimate { value: 2.4, error: 0.03 } }
+  expect conclusion(experiment, finding_with(valued))
+    == "Estimate: Tc = 2.400±0.030, from the two largest sizes.\n"
+      + "The error covers noise and where the vacancies fell, but not the bias from small sizes or wide strides.\n"
+      + warning
+
+  expect conclusion(experiment, finding_with(none))
+    == "No estimate. If there's a transition, try more placings, more sweeps or other temperatures.\n"
+}
+
+fn finding_with(crossing: Crossing?) -> Finding {
+  Finding { left_out: [], comparisons: [Comparison { smaller: 8, larger: 16, crossing }] }
 }
 
 test "each method gets its own estimate, and its own list of what was left out" {
@@ -100,14 +130,14 @@ fn expected_section(method: Method, left_out: [Number], has_vacancies: Bool) -> 
       ending = "Estimate: Tc = {show(crossing)}00±0.020, from the two largest sizes.\n"
         + "The error covers noise, but not the bias from small sizes or wide strides.\n"
       if has_vacancies {
-        ending += "Careful: where the vacancies fell can matter more than that error. Try other seeds.\n"
+        ending += "Careful: where the vacancies fell can matter more than that error. Try --placings 10.\n"
       }
     } else {
       section += "cross somewhere between T = {range}\n"
       ending = "Range: Tc is between {range}, from the two largest sizes.\n"
         + "Temperatures in that range were left out, so there's no closer estimate. Try more sweeps.\n"
       if has_vacancies {
-        ending += "Careful: where the vacancies fell can move that range. Try other seeds.\n"
+        ending += "Careful: where the vacancies fell can move that range. Try --placings 10.\n"
       }
     }
   }

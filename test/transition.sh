@@ -67,7 +67,7 @@ Sizes 8 and 16: the Binder cumulants cross somewhere between T = 1.9 and 2.5
 Left out, with fewer than 100 independent samples: T = 2.1, 2.3
 Range: Tc is between 1.9 and 2.5, from the two largest sizes.
 Temperatures in that range were left out, so there's no closer estimate. Try more sweeps.
-Careful: where the vacancies fell can move that range. Try other seeds.
+Careful: where the vacancies fell can move that range. Try --placings 10.
 END
 
 # A transition is looked for just below a percolation limit, and not at it.
