@@ -91,6 +91,13 @@ test "a bad command line is refused with its reason" with scenarios {
       ("T=1 --csv --picture", "can't be used with --csv"),
       ("T=1 --sweeps 0", "at least 1"),
       ("T=1 --warmup -1", "can't be negative"),
+      ("T=1 --vacancies 0.1 --placings 0", "--placings: has to be at least 1"),
+      ("T=1 --vacancies 0.1 --placings -1", "--placings: has to be at least 1"),
+      ("T=1 --vacancies 0.1 --placings 2.5", "--placings"),
+      ("T=2 --placings 5", "--vacancies"),
+      ("T=1 --vacancies 0.0 --placings 2", "--vacancies"),
+      ("T=1 --vacancies 0.1 --placings 2 --seed 9223372036854774808", "seed would be out of range"),
+      ("T=1 --vacancies 0.1 --placings 9223372036854775807", "seed would be out of range"),
     ] {
       // As in a shell, a command that began with T=0 would set a variable.
       ran = run_command("--seed 1 {arguments}")
@@ -253,10 +260,54 @@ test "the most extreme numbers that are accepted give a report with no NaN or in
       for options in [
         "--sizes 2,3 --start random --min-samples 1",
         "--vacancies 0.999999 --sweeps 1 --csv",
+        "--sizes 2,3 --start random --min-samples 1 --vacancies 0.2 --placings 2",
+        "--vacancies 0.999999 --sweeps 1 --csv --placings 2",
       ] {
         text = output("{options} {arguments}").lower_ascii()
         expect not text.contains("inf") and not text.contains("nan")
       }
+    }
+  })
+}
+
+test "one placing is the default, and the last seed can be the highest that there is"
+    with scenarios {
+  with_tool(() => {
+    expect output("--placings 1 T=2") == output("T=2")
+    expect output("--vacancies 0.1 --placings 2 --seed 9223372036854774807 T=2")
+      .contains("with seeds 9223372036854774807 to 9223372036854775807 in")
+  })
+}
+
+fn csv_rows(arguments: Str) -> List<List<Text>> {
+  output("--csv {arguments}").lines()[1..].map(line => line.split(',').map(cell => "{cell}"))
+}
+
+// What a student would work out by hand.
+test "each row of the CSV averages the rows that the placings' seeds give alone" with scenarios {
+  with_tool(() => {
+    command = "--sizes 3,4 --method both --vacancies 0.3 --start random T=3..2..3/1"
+    alone = [-5, 995, 1995].map(seed => csv_rows("{command} --seed {seed}"))
+    averaged = csv_rows("{command} --seed -5 --placings 3")
+    expect averaged.size == 12
+
+    for at, row in averaged {
+      expect row.size == 21 and row[..5] == alone[0][at][..5]
+      columns = List.filled_by(16, column => alone.map(own => number(own[at][5 + column])))
+      found = row[5..].map(cell => number(cell))
+
+      // Six values and their errors come first, then the domains, and then tau and the samples.
+      for column in [0, 2, 4, 6, 8, 10, 12, 13] {
+        mean = columns[column].sum() / 3.0
+        expect found[column].is_near(mean, 1e-12)
+        if column >= 12 { continue }
+
+        scatter = (columns[column].sum(value => (value - mean).powi(2)) / 2.0 / 3.0).sqrt()
+        noise = columns[column + 1].sum(error => error * error).sqrt() / 3.0
+        expect found[column + 1].is_near(max(scatter, noise), 1e-12)
+      }
+
+      expect found[14] == columns[14].max() and found[15] == columns[15].min()
     }
   })
 }

@@ -1,7 +1,7 @@
 // The command line, and the experiment that it describes.
 import cli
 import ./conditions { Couplings }
-import ./experiment { Experiment, Method, Positive, Start, Warmup }
+import ./experiment { Experiment, Method, Positive, Start, Warmup, placing_seed }
 import ./geometry { Edges, Grid, Shape, Side }
 import ./schedule { Number }
 
@@ -18,10 +18,12 @@ pub table Choice | methods: List<Method> {
 //   h=0.2,T=3..1/0.5 h=0     cool in a field, and then switch it off
 pub data Options {
   schedule: List<Text> where it.size > 0,
-  shape: Shape = :square,        // the lattice
-  sizes: Text = "16",            // cells along each side, such as 8,16,32
-  edges: Edges = :periodic,      // whether opposite sides are joined
-  vacancies: Text = "0",         // the share of sites that are empty, such as 0.1
+  shape: Shape = :square,    // the lattice
+  sizes: Text = "16",        // cells along each side, such as 8,16,32
+  edges: Edges = :periodic,  // whether opposite sides are joined
+  vacancies: Text = "0",     // the share of sites that are empty, such as 0.1
+  // placings of the vacancies to average over, with seeds 1000 apart
+  placings: Positive = 1,
   couplings: Text = "1",         // one for all bonds, or one for each axis, such as 1,0.5
   method: Choice = :metropolis,  // single flips or cluster flips
   start: Start = :up,            // how the arrows point at first
@@ -51,9 +53,21 @@ fn invalid(message: Str) -> Invalid { Invalid { message } }
 
 pub fn Options.experiment(self) -> Experiment {
   steps = schedule.parse(@schedule) catch e { fail invalid("{e.leg}: {e.problem.message}") }
+  grids = @grids()
+  vacancies = parse_vacancies(@vacancies)
+  if @placings > 1 and vacancies == 0 {
+    fail invalid("--placings above 1 needs --vacancies above 0")
+  }
+
+  if placing_seed(@seed, @placings - 1) is none {
+    fail invalid(
+      "the last placing's seed would be out of range. Use a lower --seed or fewer --placings"
+    )
+  }
+
   Experiment {
-    grids: @grids(),
-    vacancies: parse_vacancies(@vacancies),
+    grids,
+    vacancies,
     couplings: parse_couplings(@couplings, @shape),
     steps,
     methods: @method.methods,
@@ -62,7 +76,7 @@ pub fn Options.experiment(self) -> Experiment {
     sweeps: @sweeps,
     min_samples: @min_samples,
     seed: @seed,
-    placings: 1,
+    placings: @placings,
   }
 }
 
