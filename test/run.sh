@@ -14,6 +14,11 @@ grep -q 'measures 1,000,000' out
 "$PROGRAM" --csv --sizes 2 --warmup 0 --sweeps 5 T=1..2/0.0001 > out
 [ "$(wc -l < out)" -eq 10002 ]
 
+# Many placings.
+"$PROGRAM" --sizes 3,4 --method both --vacancies 0.2 --placings 20000 --warmup 0 --sweeps 20 \
+  --min-samples 1 T=3..1/1 > out
+grep -q '^Averages over 20,000 placings of the vacancies, with seeds 1 to 19999001 ' out
+
 # Runs share the cores, and still repeat exactly.
 "$PROGRAM" --csv --sizes 4,6,8,12 --method both --vacancies 0.1 --sweeps 500 T=3..1/0.5 > first
 "$PROGRAM" --csv --sizes 4,6,8,12 --method both --vacancies 0.1 --sweeps 500 T=3..1/0.5 > second
