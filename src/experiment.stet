@@ -71,14 +71,25 @@ pub fn Experiment.run(self) -> List<Run> {
 
   // Each size is run with each method and each seed, and each run reads the schedule's steps in
   // order.
+  spec own_seeds = @seeds()
   claim if succeeds {
     result.map(run => (run.grid, run.method, run.seed)) == @grids.flat_map(
-      grid => @methods.flat_map(method => @seeds().map(seed => (grid, method, seed)))
+      grid => @methods.flat_map(method => own_seeds.map(seed => (grid, method, seed)))
     )
   }
 
   claim if succeeds {
     every run in result { run.readings.map(reading => reading.step) == @steps }
+  }
+
+  // Each placing is the run that its own seed gives alone.
+  claim if succeeds {
+    every run in result {
+      identical(
+        run,
+        Experiment { ..self, seed: run.seed, placings: 1 }.run_one(run.grid, run.method),
+      )
+    }
   }
 
   if @methods.has(:wolff) {
@@ -93,11 +104,19 @@ pub fn Experiment.run(self) -> List<Run> {
   seeds = @seeds()
   jobs =
     @grids.flat_map(grid => @methods.flat_map(method => seeds.map(seed => (grid, method, seed))))
-  parallel.filled_by(jobs.size, at => @alone(jobs[at].2).run_one(jobs[at].0, jobs[at].1))
+  runs = parallel.filled_by(jobs.size, at => @run_placing(jobs[at].0, jobs[at].1, jobs[at].2))
+  prove every at, run in runs { (run.grid, run.method, run.seed) == jobs[at] }
+  prove runs.map(run => (run.grid, run.method, run.seed)) == jobs
+  runs
 }
 
-// The experiment that has just this seed's placing.
-fn Experiment.alone(self, seed: Int) -> Experiment { Experiment { ..self, seed, placings: 1 } }
+fn Experiment.run_placing(self, grid: Grid, method: Method, seed: Int) -> Run {
+  proved require method is :metropolis or every step in @steps { wolff.is_valid(@conditions(step)) }
+  claim result.grid == grid and result.method == method and result.seed == seed
+  claim result.readings.map(reading => reading.step) == @steps
+
+  Experiment { ..self, seed, placings: 1 }.run_one(grid, method)
+}
 
 // Why a crossing of the sizes' curves wouldn't be a transition.
 pub type NoTransition = negative_coupling | falls_apart

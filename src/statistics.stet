@@ -17,20 +17,35 @@ pub fn Estimate.minus(self, other: Estimate) -> Estimate {
 pub fn average(estimates: [Estimate]) -> Estimate {
   Estimate {
     value: mean(estimates.map(estimate => estimate.value)),
-    error: math.sum_of(estimates, estimate => estimate.error.powi(2)).sqrt() / F64(estimates.size),
+    error: estimates.sum(estimate => estimate.error * estimate.error).sqrt() / F64(estimates.size),
   }
 }
 
 // Like `average`, for estimates whose true values differ too. The error is the larger of their
 // scatter and their noise, and not the two combined, since the scatter already includes the noise.
 pub fn average_with_scatter(estimates: [Estimate]) -> Estimate {
+  claim if estimates.size > 1 { is_average_of(result, estimates) }
+
   if estimates is [only] { return only }
 
   Estimate { value, error: noise } = average(estimates)
   count = F64(estimates.size)
-  squares = math.sum_of(estimates, estimate => (estimate.value - value).powi(2))
+  squares = estimates.sum(estimate => (estimate.value - value) * (estimate.value - value))
   scatter = (squares / (count - 1.0)).sqrt() / count.sqrt()
   Estimate { value, error: max(scatter, noise) }
+}
+
+// Whether this is their plain mean, with an error that isn't below their scatter or their noise.
+pub spec fn is_average_of(found: Estimate, estimates: [Estimate]) -> Bool {
+  n = F64(estimates.size)
+  center = found.value
+  squares = estimates.sum(estimate => (estimate.value - center) * (estimate.value - center))
+  scatter = (squares / (n - 1.0)).sqrt() / n.sqrt()
+  noise = estimates.sum(estimate => estimate.error * estimate.error).sqrt() / n
+  estimates.size > 1
+    and identical(center, mean(estimates.map(estimate => estimate.value)))
+    and not found.error < scatter
+    and not found.error < noise
 }
 
 // `independent` is how many independent samples would give as small an error.
