@@ -31,7 +31,8 @@ None.
 - A size is at least 2, and a lattice has fewer than 2³² sites. Sizes are reported in rising order.
   With periodic edges, size 2 joins a pair of arrows twice, except in a honeycomb.
 - Nothing else limits a run but memory: about 35 bytes for each site of each size and method, 40 for
-  each sweep of one step, and 1 KB for each reading. Nothing is printed until the run ends.
+  each sweep of one step, and 1 KB for each reading. Placings run one to a core, and each that's done
+  keeps a byte for each site and about 400 for each reading. Nothing is printed until the run ends.
 - The number of vacancies is the share of the sites, rounded down. A placing of them lasts for the
   whole schedule. With one placing, an estimate or a range for Tc ends by suggesting `--placings 10`.
   With two to four, it ends with a warning that they give only a rough idea of their scatter.

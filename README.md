@@ -18,6 +18,9 @@ Build it with `stet build -o tmp/magnet`, and then try these. Each takes a few s
     # Quench a magnet that has vacancies, and look at its domains.
     tmp/magnet --picture --sizes 32 --vacancies 0.03 --start random --warmup 0 --sweeps 10 T=1
 
+    # Locate the transition with 20% vacancies, averaged over ten placings of them.
+    tmp/magnet --method wolff --sizes 8,16 --vacancies 0.2 --placings 10 T=2..1/0.2
+
     # Heat and then cool a honeycomb, with every number and its error as CSV.
     tmp/magnet --csv --shape honeycomb T=1..2..1/0.1
 
@@ -48,8 +51,13 @@ written, 102 if memory was refused, and 141 if a pipe's reader left early, as `h
   errors are then two or three times too small. Use cluster flips there, or many more sweeps.
 - The sample count ignores the sign of m. Below the transition, single flips keep one sign for a long
   time, so their m and its error describe that sign, and not the Boltzmann average of 0. Compare |m|.
-- Each size has one random placing of vacancies. That can move the transition by ten times its error,
-  so compare seeds.
+- By default, each size has one random placing of vacancies. That can move the transition by ten times
+  its error, so use `--placings N` to average over five or more. Each error is then the larger of the
+  scatter between the placings and their noise, and `tau` and `samples` are the worst placing's. If one
+  placing has too few samples at a temperature, it's left out for all of them.
+- To rerun one placing alone, drop `--placings` and give its seed. Counting from 0, placing k has the
+  seed plus 1000k, so the fourth in the example above is `--seed 3001`. Two averages can share placings
+  if their seeds differ by a multiple of 1000.
 - There's no estimate for a magnet that falls into lines or islands as it grows: a chain, a lattice
   with only one coupled axis, a honeycomb with only two, or one with too many vacancies. That's about
   30% for a honeycomb, 50% for a triangular lattice, 69% for a cubic one, and 41% with two coupled axes.
@@ -63,9 +71,9 @@ written, 102 if memory was refused, and 141 if a pipe's reader left early, as `h
   negative coupling, and cluster flips are never set up under such conditions. Reading the command
   line is only tested.
 - A method's transition estimate leaves out, and lists, exactly the temperatures at which one of that
-  method's readings with no field has fewer than `--min-samples` samples. Its crossings come from that
-  method's readings with no field at the other temperatures, and from no others. Finding a crossing
-  among them, and printing the result, are only tested.
+  method's readings with no field, in any placing, has fewer than `--min-samples` samples. Its crossings
+  come from that method's readings with no field at the other temperatures, and from no others. Finding
+  a crossing among them, and printing the result, are only tested.
 - A crossing has no value exactly when one of that method's left-out temperatures is strictly inside
   its range. Its range, and any value that it has, are what they'd be if those temperatures had never
   been measured. Taking Tc from the two largest sizes' crossing is only tested.
@@ -75,13 +83,19 @@ written, 102 if memory was refused, and 141 if a pipe's reader left early, as `h
 - A reading's sample count comes from the lower of the counts for |m| and the energy, or from |m|
   alone if the energy is found never to change. Recording those two series, estimating their counts
   and rounding down are only tested.
-- Each size is run with each method, and has one reading for each step, in the schedule's order. A
-  step is handed the arrows that the last one left. It uses only the kind of flip that it's reported
-  under, set up with its temperature and field and the chosen couplings. It's given the warm-up that
-  was asked for, plus Wolff's extra sweeps, and records as many sweeps as were asked for. Reading the
-  schedule is only tested.
-- At each size, both methods start from the same magnet, with the same bonds and first arrows. That
-  it has the vacancies and the start that were asked for is only tested.
+- Each size is run with each method once for each placing, and placing k is the run that the seed plus
+  1000k gives alone.
+- An averaged reading takes one reading from each run in its group. Its m, |m|, energy, heat capacity,
+  susceptibility and Binder cumulant are their plain means, with errors that are never below the scatter
+  or the noise. Its sample count is their lowest, and it has no cumulant exactly when one of them has
+  none. That a group is one size and method's placings, the arithmetic of a mean, the other columns, and
+  averaging visits and placings for the transition are only tested.
+- Each run has one reading for each step, in the schedule's order. A step is handed the arrows that the
+  last one left. It uses only the kind of flip that it's reported under, set up with its temperature and
+  field and the chosen couplings. It's given the warm-up that was asked for, plus Wolff's extra sweeps,
+  and records as many sweeps as were asked for. Reading the schedule is only tested.
+- At each size and placing, both methods start from the same magnet, with the same bonds and first
+  arrows. That it has the vacancies and the start that were asked for is only tested.
 
 **Checked by the compiler:** nothing reads the clock or the system's random numbers, and only
 src/main.stet does input or output.
@@ -94,6 +108,7 @@ src/main.stet does input or output.
 - Each shape's bonds, axis by axis, against a model of where its sites are in space.
 - The transitions in the table above, and Onsager's solution.
 - That a seed repeats its report, and that other sizes and methods don't change a run.
+- The CSV of several placings, against averaging their seeds' own CSVs by hand.
 - Domains, field loops, schedules and the output.
 
 **Checked at run time:** the range of each number on the command line, that a Wolff sweep has at least
