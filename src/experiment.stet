@@ -104,6 +104,9 @@ pub fn Experiment.run(self) -> List<Run> {
   seeds = @seeds()
   jobs =
     @grids.flat_map(grid => @methods.flat_map(method => seeds.map(seed => (grid, method, seed))))
+
+  // Without this step, only a long search finds that each Wolff job was checked above.
+  prove every job in jobs { job.1 is :metropolis or @methods.has(:wolff) }
   runs = parallel.filled_by(jobs.size, at => @run_placing(jobs[at].0, jobs[at].1, jobs[at].2))
   prove every at, run in runs { (run.grid, run.method, run.seed) == jobs[at] }
   prove runs.map(run => (run.grid, run.method, run.seed)) == jobs
