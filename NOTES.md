@@ -1,15 +1,18 @@
 # Notes
 
 ## Open questions about the spec
-None.
+- Should the rough estimate from one size use rows that have too few samples? Its ticket says to use
+  the rows with no field, and doesn't mention samples. SPEC.md and rule 3 leave such temperatures out of
+  the transition estimate, so they're left out here too. That touches a likely first run: the default
+  single flips fall short at 2.2 and 2.4 in `T=3..1.8/0.2`, which gets the range 2 to 2.8 and no value.
 
 ## Rules that must always hold
 1. The running counts of up arrows and mismatched neighbors equal a full recount.
 2. Cluster flips are refused if any step has a field, or any coupling is negative, and only then.
 3. A temperature with too few effectively independent samples is left out, and I'm told so. Its
-   readings have no effect on any crossing or range, but its being left out can withhold a number:
-   I'm never given a value for a crossing, or for Tc, whose range has a left-out temperature strictly
-   inside it. Every other crossing keeps its value.
+   readings have no effect on any crossing, peak or range, but its being left out can withhold a
+   number: I'm never given a value for a crossing, a peak or Tc, whose range has a left-out temperature
+   strictly inside it. Every other crossing or peak keeps its value.
 4. Given long enough, both kinds of flip give the Boltzmann averages of the lattice that I asked for.
 5. The same command and seed give me the same report.
 6. My schedule runs in the order that I wrote it, and each step starts from the arrows that the last
@@ -21,6 +24,8 @@ None.
    errors, over N.
 9. If any one placing has too few samples at a temperature, that method leaves it out for all of them,
    and tells me.
+10. A rough estimate is always one of my schedule's temperatures with no field, and never the lowest or
+    highest of them.
 
 ## Other rules
 - Boltzmann's constant is 1. Temperatures are above 0. Numbers are exact, with at most 12 digits
@@ -61,7 +66,12 @@ None.
   by three errors above it. It's interpolated in ln(2/3 − U), where U is the Binder cumulant. Its error
   combines two temperatures' weighted errors: as the root of their squares with one placing, and as
   their sum with several.
-- Only the two largest sizes give the estimate, or the range that stands in for it.
+- With two sizes or more, only the two largest give the estimate, or the range that stands in for it.
+- With one size, each method gives a rough estimate from the susceptibility's peak, among the
+  temperatures with no field that aren't left out. Each has the plain mean of its rows, before rounding,
+  and with several placings those are the averaged rows. The highest wins, and on a tie the lowest
+  temperature, even if the tie is with the highest temperature. Its range runs from the next of them
+  below it to the next above it. If it lacks either, there's no peak, and no warning about vacancies.
 - The memory table has a row for each stretch in which the field moves one way at one temperature. A
   row has a loop area, −∮ m dh, if it returns to the field where the row before began. A sweep that
   doesn't close, such as `h=0.8..-1..1/0.1` or `h=0..1..-1..0/0.1`, has none.
