@@ -4,7 +4,7 @@ import ./experiment { Experiment, Method, Run }
 import ./geometry { Edges, Grid, Shape, Share }
 import ./magnet { Magnet }
 import ./reading { Reading }
-import ./schedule { Step }
+import ./schedule { Number, Step }
 import ./statistics { Estimate }
 
 pub data Sample {
@@ -56,6 +56,14 @@ pub fn made_up_reading(size: Int, step: Step, crossing: F64, samples: Int) -> Re
     largest_domain: 1.0,
     correlation_time: 1.0,
     independent_samples: samples,
+  }
+}
+
+// A reading with no field, and just enough samples unless it's given fewer.
+pub fn made_up_row(temperature: Number, susceptibility: F64, samples: Int = 100) -> Reading {
+  Reading {
+    ..made_up_reading(4, Step { temperature, field: 0 }, F64(temperature), samples),
+    susceptibility: Estimate { value: susceptibility, error: 0.0 },
   }
 }
 

@@ -1,0 +1,31 @@
+// Reads a rough transition off one size, as the temperature at which its susceptibility peaks.
+import ./reading { Reading }
+import ./schedule { Number }
+import ./statistics { mean }
+
+// `below` and `above` are the next temperatures on each side.
+pub data Peak { temperature: Number, below: Number, above: Number }
+
+// Takes the rows of one size and method. Returns none if the susceptibility is highest at an end.
+pub fn locate(readings: [Reading]) -> Peak? {
+  kept = readings.filter(reading => reading.step.field == 0)
+  top = try highest(kept)
+  temperatures = kept.map(reading => reading.step.temperature)
+  below = try temperatures.filter(temperature => temperature < top).max()
+  above = try temperatures.filter(temperature => temperature > top).min()
+  Peak { temperature: top, below, above }
+}
+
+data Height { temperature: Number, susceptibility: F64 }
+
+// The temperature whose visits have the highest mean susceptibility, and the lowest such on a tie.
+fn highest(readings: [Reading]) -> Number? {
+  heights = readings
+    .group_by(reading => reading.step.temperature)
+    .map((temperature, visits) => Height {
+      temperature,
+      susceptibility: mean(visits.map(visit => visit.susceptibility.value)),
+    })
+
+  heights.min_by(height => (-height.susceptibility, height.temperature))?.temperature
+}
