@@ -6,34 +6,54 @@ fn rows(visits: [(Number, F64)]) -> List<Reading> {
   visits.map(((temperature, susceptibility)) => made_up_row(temperature, susceptibility))
 }
 
+fn locate_in_all(readings: [Reading]) -> Peak? { locate(readings, left_out: Set()) }
+
 test "a peak is given with the next temperatures below and above it, in any order of the schedule" {
-  expect locate(rows([(2.5, 0.9), (4, 0.3), (1.8, 0.1), (3.2, 0.7), (2.1, 0.4)]))
+  expect locate_in_all(rows([(2.5, 0.9), (4, 0.3), (1.8, 0.1), (3.2, 0.7), (2.1, 0.4)]))
     == Peak { temperature: 2.5, below: 2.1, above: 3.2 }
 }
 
 test "there's no peak if the susceptibility is highest at the lowest or highest temperature" {
-  expect locate(rows([(2, 1.0), (1, 3.0), (3, 2.0), (4, 1.0)])) is none
-  expect locate(rows([(1, 1.0), (2, 2.0), (4, 3.0), (3, 1.0)])) is none
-  expect locate(rows([(1, 1.0), (2, 2.0), (1, 1.0)])) is none
-  expect locate([]) is none
+  expect locate_in_all(rows([(2, 1.0), (1, 3.0), (3, 2.0), (4, 1.0)])) is none
+  expect locate_in_all(rows([(1, 1.0), (2, 2.0), (4, 3.0), (3, 1.0)])) is none
+  expect locate_in_all(rows([(1, 1.0), (2, 2.0), (1, 1.0)])) is none
+  expect locate_in_all([]) is none
 }
 
 test "a tie goes to the lowest temperature, but a lead too small to be printed isn't a tie" {
-  expect locate(rows([(4, 1.0), (3, 2.0), (2, 2.0), (1, 1.0)]))?.temperature == 2
-  expect locate(rows([(3, 2.0), (2, 2.0), (1, 1.0)]))?.temperature == 2
-  expect locate(rows([(3, 1.0), (2, 2.0), (1, 2.0)])) is none
-  expect locate(rows([(4, 1.0), (3, 2.000001), (2, 2.0), (1, 1.0)]))?.temperature == 3
+  expect locate_in_all(rows([(4, 1.0), (3, 2.0), (2, 2.0), (1, 1.0)]))?.temperature == 2
+  expect locate_in_all(rows([(3, 2.0), (2, 2.0), (1, 1.0)]))?.temperature == 2
+  expect locate_in_all(rows([(3, 1.0), (2, 2.0), (1, 2.0)])) is none
+  expect locate_in_all(rows([(4, 1.0), (3, 2.000001), (2, 2.0), (1, 1.0)]))?.temperature == 3
 }
 
 test "visits to a temperature count by their plain mean" {
   // T = 2 has the highest first visit, last visit, median and sum.
-  expect locate(rows([(1, 1.0), (2, 6.0), (3, 5.0), (4, 1.0), (2, 0.0), (2, 6.0)]))?.temperature
-    == 3
+  expect locate_in_all(rows([
+    (1, 1.0),
+    (2, 6.0),
+    (3, 5.0),
+    (4, 1.0),
+    (2, 0.0),
+    (2, 6.0),
+  ]))?.temperature == 3
 }
 
 test "a row in a field is neither a peak, nor its neighbor, nor part of a mean" {
   step = Step { temperature: each(Number(0.5), 1, 2, 2.5), field: each(Number(-0.000001), 1) }
   stray = Reading { ..made_up_row(1, each(0.0, 9.0)), step }
-  expect locate(rows([(1, 1.5), (2, 2.0), (3, 1.0)]) + [stray])
+  expect locate_in_all(rows([(1, 1.5), (2, 2.0), (3, 1.0)]) + [stray])
     == Peak { temperature: 2, below: 1, above: 3 }
+}
+
+test "a left-out temperature moves nothing, and withholds the value just if it's in the range" {
+  temperature = each(Number(0.5), 1.5, 2.5, 3.5)
+  value: Number? = if 1 < temperature < 3 { none } else { 2 }
+  readings = rows([(1, 1.0), (2, 2.0), (3, 1.0), (temperature, each(0.0, 9.0))])
+  expect locate(readings, Set.of([temperature])) == Peak { temperature: value, below: 1, above: 3 }
+}
+
+test "there's no peak if all the temperatures on one side of it were left out" {
+  left_out: List<Number> = each([1], [3], [1, 2, 3])
+  expect locate(rows([(1, 1.0), (2, 2.0), (3, 1.0)]), Set.of(left_out)) is none
 }
