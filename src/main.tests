@@ -158,7 +158,11 @@ test "a magnet whose energy never changes has as many samples in any units" with
 
 test "where there's no transition estimate, the report says why" with scenarios {
   with_tool(() => {
-    expect output("T=2..3/1").contains("No estimate: that takes two sizes")
+    expect output("--min-samples 1 T=2..3/1").contains("has no peak\nNo estimate.")
+    expect output("T=2..3/1").contains("samples: T = 2, 3\nNo estimate.")
+    expect output("--couplings -1 T=1..4/1").contains("Metropolis\nNo estimate: with a negative")
+    expect output("--shape chain T=1..4/1").contains("Metropolis\nNo estimate: a large magnet")
+    expect not output("T=2 T=2 h=1,T=1..4/1").contains("Transition")
     expect output("--sizes 4,6 --couplings -1 T=2..3/1").contains("No estimate: with a negative")
     expect output("--sizes 4,6 T=2..3/1").contains("samples: T = 2, 3\nNo estimate.")
     expect not output("--sizes 4,6 h=1,T=2..3/1").contains("Transition")
@@ -259,6 +263,7 @@ test "the most extreme numbers that are accepted give a report with no NaN or in
     ] {
       for options in [
         "--sizes 2,3 --start random --min-samples 1",
+        "--sizes 3 --start random --min-samples 1",
         "--vacancies 0.999999 --sweeps 1 --csv",
         "--sizes 2,3 --start random --min-samples 1 --vacancies 0.2 --placings 2",
         "--vacancies 0.999999 --sweeps 1 --csv --placings 2",

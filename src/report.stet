@@ -2,10 +2,11 @@
 import unicode
 import ./experiment { Experiment, Method, NoTransition, Run, seed_stride }
 import ./hysteresis { Branch }
+import ./peak
 import ./picture { Site }
 import ./placings
 import ./reading { Reading }
-import ./schedule { show }
+import ./schedule { Number, show }
 import ./statistics { Estimate }
 import ./transition { Comparison, Crossing, Finding }
 import ./wolff
@@ -190,19 +191,48 @@ fn transition_section(experiment: Experiment, runs: [Run], method: Method) -> Te
     return title + "No estimate: {explanation(reason)}.\n"
   }
 
-  if experiment.grids.size < 2 {
-    return title + "No estimate: that takes two sizes or more, as in --sizes 8,16,32.\n"
+  if experiment.grids.size == 1 {
+    averages = placings.averages(runs, experiment.placings)
+    average = averages.first_where(run => run.method == method) else panic("each method was run")
+    return title + rough_transition(experiment, average, finding.left_out)
   }
 
-  var lines = finding.comparisons.map(comparison => crossing_line(comparison))
-  if not finding.left_out.is_empty() {
-    listed = finding.left_out.sorted().map(temperature => show(temperature)).join(", ")
-    lines.push(
-      "Left out, with fewer than {experiment.min_samples} independent samples: T = {listed}"
-    )
+  lines = finding.comparisons.map(comparison => crossing_line(comparison))
+  title
+    + lines.join("\n")
+    + "\n"
+    + left_out_line(experiment, finding.left_out)
+    + conclusion(experiment, finding)
+}
+
+// Returns nothing if no temperature was left out.
+fn left_out_line(experiment: Experiment, left_out: [Number]) -> Text {
+  if left_out.is_empty() { return "" }
+
+  listed = left_out.sorted().map(temperature => show(temperature)).join(", ")
+  "Left out, with fewer than {experiment.min_samples} independent samples: T = {listed}\n"
+}
+
+// One size has no crossing, so the peak of its susceptibility stands in for one.
+fn rough_transition(experiment: Experiment, run: Run, left_out: [Number]) -> Text {
+  subject = "Size {run.grid.size}: the susceptibility"
+  listed = left_out_line(experiment, left_out)
+  found = peak.locate(run.readings, Set.of(left_out))
+    else return "{subject} has no peak\n" + listed + no_estimate(experiment)
+
+  range = ends(found.below, found.above)
+  var said = ""
+  if found.temperature is some(temperature) {
+    said += "{subject} peaks at T = {show(temperature)}, between T = {range}\n" + listed
+    said += "Rough estimate: Tc is near {show(temperature)}, from one size.\n"
+  } else {
+    said += "{subject} peaks somewhere between T = {range}\n" + listed
+    said += "Rough range: Tc is between {range}, from one size.\n" + no_closer_estimate
   }
 
-  title + lines.join("\n") + "\n" + conclusion(experiment, finding)
+  said += "A small lattice shifts the peak."
+  said += " For an estimate with an error, compare sizes, as in --sizes 8,16,32.\n"
+  said + vacancy_warning(experiment, effect: "move that peak")
 }
 
 table explanation(reason: NoTransition) -> Str {
@@ -211,25 +241,27 @@ table explanation(reason: NoTransition) -> Str {
 }
 
 fn conclusion(experiment: Experiment, finding: Finding) -> Text {
-  is_averaged = experiment.placings > 1
-  crossing = finding.best() else {
-    more = if is_averaged { "more placings, more sweeps" } else { "more sweeps" }
-    return "No estimate. If there's a transition, try {more} or other temperatures.\n"
-  }
-
+  crossing = finding.best() else return no_estimate(experiment)
   estimate = crossing.temperature else return range_conclusion(experiment, crossing)
 
-  covered = if is_averaged { "noise and where the vacancies fell" } else { "noise" }
+  covered = if experiment.placings > 1 { "noise and where the vacancies fell" } else { "noise" }
   var said = "Estimate: Tc = {with_error(estimate, 3)}, from the two largest sizes.\n"
   said += "The error covers {covered}, but not the bias from small sizes or wide strides.\n"
   said + vacancy_warning(experiment, effect: "matter more than that error")
 }
 
+fn no_estimate(experiment: Experiment) -> Text {
+  more = if experiment.placings > 1 { "more placings, more sweeps" } else { "more sweeps" }
+  "No estimate. If there's a transition, try {more} or other temperatures.\n"
+}
+
+const no_closer_estimate =
+  "Temperatures in that range were left out, so there's no closer estimate. Try more sweeps.\n"
+
 fn range_conclusion(experiment: Experiment, crossing: Crossing) -> Text {
-  var said = "Range: Tc is between {ends(crossing)}, from the two largest sizes.\n"
-  said += "Temperatures in that range were left out, so there's no closer estimate."
-  said += " Try more sweeps.\n"
-  said + vacancy_warning(experiment, effect: "move that range")
+  "Range: Tc is between {ends(crossing.below, crossing.above)}, from the two largest sizes.\n"
+    + no_closer_estimate
+    + vacancy_warning(experiment, effect: "move that range")
 }
 
 const enough_placings = 5
@@ -249,10 +281,10 @@ fn crossing_line(comparison: Comparison) -> Text {
   sizes = "Sizes {comparison.smaller} and {comparison.larger}"
   crossing = comparison.crossing else return "{sizes}: the Binder cumulants don't clearly cross"
   place = crossing.temperature.map(estimate => "at {with_error(estimate, 3)},") else "somewhere"
-  "{sizes}: the Binder cumulants cross {place} between T = {ends(crossing)}"
+  "{sizes}: the Binder cumulants cross {place} between T = {ends(crossing.below, crossing.above)}"
 }
 
-fn ends(crossing: Crossing) -> Text { "{show(crossing.below)} and {show(crossing.above)}" }
+fn ends(below: Number, above: Number) -> Text { "{show(below)} and {show(above)}" }
 
 fn columns(header: [Str], rows: [List<Text>]) -> Text {
   var lines: List<List<Text>> = [header.map(title => "{title}")]

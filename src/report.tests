@@ -1,6 +1,6 @@
 import ./geometry { Grid }
-import ./samples { heating, made_up_reading, made_up_run, square }
-import ./schedule { Number, Step }
+import ./samples { heating, made_up_reading, made_up_row, made_up_run, square }
+import ./schedule { Step }
 
 test fixed {
   -0.0004, 3 => "0.000"
@@ -277,4 +277,70 @@ test "the discarded sweeps in the heading add up to the longest warm-up" (
   said = heading(Experiment { ..heating(), warmup, methods })
   counts = said.split_text("discards ").filter_map(rest => rest.cut(' ').0.to_int())
   expect counts.sum() == Int(warmup) + (if methods.has(:wolff) { wolff.extra_warmup } else { 0 })
+}
+
+fn one_size(placings: Int) -> Experiment {
+  Experiment { ..heating(), grids: [square(4)], vacancies: 0.1, placings }
+}
+
+// A run of size 4 with these susceptibilities at T = 1, 2, 3 and so on.
+fn peaked_run(method: Method, susceptibilities: [F64]) -> Run {
+  readings =
+    List.filled_by(susceptibilities.size, at => made_up_row(Number(at + 1), susceptibilities[at]))
+  made_up_run(4, method, readings)
+}
+
+const shift_warning = "A small lattice shifts the peak. For an estimate with an error, compare sizes, as in --sizes 8,16,32.\n"
+
+test "a rough estimate warns of the vacancies unless there are five placings or more" {
+  few = "Careful: fewer than 5 placings give only a rough idea of their scatter. Try more.\n"
+  (count, warning) = each(
+    (1, "Careful: where the vacancies fell can move that peak. Try --placings 10.\n"),
+    (2, few),
+    (4, few),
+    (5, ""),
+  )
+
+  runs = List.filled(count, peaked_run(:wolff, [1.0, 2.0, 1.0]))
+  expect transition_section(one_size(count), runs, :wolff)
+    == "Transition, Wolff\n"
+      + "Size 4: the susceptibility peaks at T = 2, between T = 1 and 3\n"
+      + "Rough estimate: Tc is near 2, from one size.\n"
+      + shift_warning
+      + warning
+}
+
+test "with no peak there's no estimate, and no warning about the vacancies" {
+  (count, more) = each((1, "more sweeps"), (2, "more placings, more sweeps"))
+  runs = List.filled(count, peaked_run(:wolff, [1.0, 2.0, 3.0]))
+  expect transition_section(one_size(count), runs, :wolff) == """
+    Transition, Wolff
+    Size 4: the susceptibility has no peak
+    No estimate. If there's a transition, try {more} or other temperatures.
+
+    """
+}
+
+test "each method's peak is that of its averaged rows, even if no placing peaks there" {
+  runs = [
+    peaked_run(:metropolis, [3.0, 2.0, 0.0, 0.0]),
+    peaked_run(:metropolis, [0.0, 2.0, 3.0, 0.0]),
+    peaked_run(:wolff, [0.0, 3.0, 2.0, 0.0]),
+    peaked_run(:wolff, [0.0, 0.0, 2.0, 3.0]),
+  ]
+  expect transition_section(one_size(2), runs, :metropolis).contains("Tc is near 2,")
+  expect transition_section(one_size(2), runs, :wolff).contains("Tc is near 3,")
+}
+
+test "one placing's short row next to the peak leaves only a range, and for that method alone" {
+  var runs = Method.all.flat_map(method => List.filled(5, peaked_run(method, [1.0, 2.0, 3.0, 1.0])))
+  runs[each(0..5)].readings[2].independent_samples = 99
+  expect transition_section(one_size(5), runs, :metropolis)
+    == "Transition, Metropolis\n"
+      + "Size 4: the susceptibility peaks somewhere between T = 1 and 4\n"
+      + "Left out, with fewer than 100 independent samples: T = 3\n"
+      + "Rough range: Tc is between 1 and 4, from one size.\n"
+      + "Temperatures in that range were left out, so there's no closer estimate. Try more sweeps.\n"
+      + shift_warning
+  expect transition_section(one_size(5), runs, :wolff).contains("Tc is near 3,")
 }
