@@ -344,3 +344,55 @@ test "one placing's short row next to the peak leaves only a range, and for that
       + shift_warning
   expect transition_section(one_size(5), runs, :wolff).contains("Tc is near 3,")
 }
+
+// One step of a made-up schedule. There are few values, so that ties and second visits are common.
+data Visit {
+  temperature: Int where 1 <= it <= 7,
+  susceptibility: Int where 0 <= it <= 4,
+  kind: Int where 0 <= it <= 9,
+}
+
+fn Visit.is_short(self) -> Bool { @kind is 0 | 1 }
+fn Visit.has_field(self) -> Bool { @kind is 1 | 2 }
+
+fn Visit.row(self) -> Reading {
+  Reading {
+    ..made_up_row(Number(@temperature), F64(@susceptibility), if @is_short() { 99 } else { 100 }),
+    step: Step { temperature: Number(@temperature), field: if @has_field() { 1 } else { 0 } },
+  }
+}
+
+// The line that a student would write, after going up through the temperatures by hand.
+fn expected_peak_line(visits: [Visit]) -> Text {
+  var kept = List<Int>(), top = 0, best = -1.0
+  var left_out = List<Int>()
+  for temperature in 1..=7 {
+    here = visits.filter(visit => visit.temperature == temperature and not visit.has_field())
+    if here.any(visit => visit.is_short()) {
+      left_out.push(temperature)
+    } else if not here.is_empty() {
+      mean = F64(here.sum(visit => visit.susceptibility)) / F64(here.size)
+      if mean > best {
+        top = kept.size
+        best = mean
+      }
+
+      kept.push(temperature)
+    }
+  }
+
+  if top == 0 or top == kept.size - 1 { return "Size 4: the susceptibility has no peak" }
+
+  (below, above) = (kept[top - 1], kept[top + 1])
+  place = if left_out.any(t => below < t < above) { "somewhere" } else { "at T = {kept[top]}," }
+  "Size 4: the susceptibility peaks {place} between T = {below} and {above}"
+}
+
+test "any schedule's peak is the one that a student would find by hand" (visits: [Visit; 10]) {
+  run = made_up_run(4, :wolff, visits.map(visit => visit.row()))
+  section = transition_section(one_size(1), [run], :wolff)
+  expect section.lines()[1] == expected_peak_line(visits)
+  expect section.contains("Tc is near") == section.contains("peaks at")
+  expect section.contains("Left out")
+    == visits.any(visit => visit.is_short() and not visit.has_field())
+}
