@@ -37,6 +37,7 @@ pub fn readings_at(runs: [Run], at: Int) -> List<Reading> {
 // Takes each placing's reading at the same step.
 pub fn average(readings: [Reading]) -> Reading {
   require readings.size > 0
+  claim result.step == readings[0].step
 
   // The row has too few samples just if some placing has.
   claim every reading in readings { result.independent_samples <= reading.independent_samples }
