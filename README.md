@@ -6,6 +6,9 @@ the memory of past fields, and the temperature at which order disappears.
 
 Build it with `stet build -o tmp/magnet`, and then try these. Each takes a few seconds at most.
 
+    # Cool one size, and read a rough transition off the susceptibility's peak. It's at 2.4.
+    tmp/magnet --method wolff T=3..1.8/0.2
+
     # Cool three sizes, and locate the transition. The exact answer is 2.269.
     tmp/magnet --method wolff --sizes 8,16,32 T=2.6..2/0.1
 
@@ -46,6 +49,17 @@ written, 102 if memory was refused, and 141 if a pipe's reader left early, as `h
 - If a left-out temperature is inside a crossing's range, you get that range and no value. Each method
   and each pair of sizes is judged by itself, and the two largest sizes decide for Tc. For a value, use
   more sweeps or cluster flips.
+- One size gives only a rough estimate: the temperature with no field at which the susceptibility is
+  highest, between the next ones below and above it. A small lattice shifts that peak, so the first
+  example says 2.4 for 2.269. If it's highest at the lowest or highest temperature, there's no peak.
+
+      Transition, Wolff
+      Size 16: the susceptibility peaks at T = 2.4, between T = 2.2 and 2.6
+      Rough estimate: Tc is near 2.4, from one size.
+      A small lattice shifts the peak. For an estimate with an error, compare sizes, as in --sizes 8,16,32.
+
+- Temperatures with too few samples are left out of the peak too, and listed. If one is inside the
+  peak's range, you get that range and no value, as the first example does with single flips.
 - Samples and errors are estimated from the run itself, so they can't allow for what it never saw.
   Just below the transition, single flips can miss a rare reversal of the whole magnet, and their
   errors are then two or three times too small. Use cluster flips there, or many more sweeps.
@@ -77,6 +91,13 @@ written, 102 if memory was refused, and 141 if a pipe's reader left early, as `h
 - A crossing has no value exactly when one of that method's left-out temperatures is strictly inside
   its range. Its range, and any value that it has, are what they'd be if those temperatures had never
   been measured. Taking Tc from the two largest sizes' crossing is only tested.
+- Among the rows that it's given, the search for a peak counts just those with no field whose
+  temperature isn't left out. It picks the temperature with the highest mean susceptibility, or the
+  lowest such on a tie, and its range runs between the next counted ones on each side. There's no peak
+  exactly when it lacks one of those, so a rough estimate is never the lowest or highest temperature.
+  A peak has no value exactly when a left-out temperature is strictly inside its range. That the search
+  is given that method's averaged rows and left-out temperatures, the arithmetic of a mean, and printing
+  the result are only tested.
 - No transition is looked for in a chain, or with a negative coupling. One always is in another shape
   with no vacancies and all couplings positive. Which other magnets fall apart is only tested: at each
   percolation limit and a millionth below it, and against large lattices at seven shares of vacancies.
@@ -109,6 +130,7 @@ src/main.stet does input or output.
 - The transitions in the table above, and Onsager's solution.
 - That a seed repeats its report, and that other sizes and methods don't change a run.
 - The CSV of several placings, against averaging their seeds' own CSVs by hand.
+- The peak in the report, for generated schedules with ties, fields and short rows, against a model.
 - Domains, field loops, schedules and the output.
 
 **Checked at run time:** the range of each number on the command line, that a Wolff sweep has at least
