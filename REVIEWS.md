@@ -1,0 +1,58 @@
+# Reviews
+
+## 2027-01-09, at b931a98
+I tried the 24 given cases, which all match. I compared 96 small magnets with exact sums over their
+states, for every shape, edge and method, with fields and mixed couplings, and they agree. I also tried
+extreme and malformed numbers, refusals, a full or closed output, field loops, placings against their
+seeds' own runs, and large runs (size 1024, 100,000 steps, 30,000 placings, 10 million sweeps). Nothing
+panicked or was slow. Two bugs showed when I ran ordinary schedules over many seeds and scales.
+
+### Bug 1: one size reports a peak far out on the tail, when the real one is left out
+    magnet --sizes 32 --seed 4 T=3..2/0.05
+
+    Size 32: the susceptibility peaks at T = 2.7, between T = 2.65 and 2.75
+    Left out, with fewer than 100 independent samples: T = 2.15, 2.2, 2.25, 2.3, 2.35, 2.4, 2.45, 2.5, 2.55, 2.6
+    Rough estimate: Tc is near 2.7, from one size.
+    A small lattice shifts the peak. …
+
+The report's own table has a susceptibility of 3.56 at 2.7, and 22.05 at 2.3. A long Wolff run puts this
+size's peak at 2.34, and Tc is 2.269. So the value is 19% off, the range misses both, and the last line
+blames the lattice. The right answer is no value, and a range that holds the peak. Of seeds 1 to 20, 18
+give one, such as 2.1 to 2.6, and seeds 4 and 16 say 2.7. The ticket's rule, on every row, gives 2.3.
+
+- With the default seed, `--sizes 32 T=2.2..3/0.02` says "Rough range: Tc is between 2.58 and 2.66",
+  though its table has 22.71 at 2.3 and about 4 in that range. Seeds 4, 5, 7 and 12 give a value from
+  2.56 to 2.66, so 5 of the first 12 seeds are wrong.
+- `--sizes 32 --seed 4 T=3..2.35/0.05` is highest at its lowest temperature, for which the ticket says
+  that there's no peak. It too says "Tc is near 2.7".
+
+This keeps to the letter of NOTES.md, whose open question doesn't mention it. It's a wrong answer
+however that question is settled.
+
+### Bug 2: with a small coupling, Tc is rounded out of its own range, with an error of zero
+    magnet --method wolff --sizes 8,16 --couplings 0.001 T=0.0026..0.002/0.0001
+
+    Sizes 8 and 16: the Binder cumulants cross at 0.002±0.000, between T = 0.0022 and 0.0023
+    Estimate: Tc = 0.002±0.000, from the two largest sizes.
+
+The right answer is 0.002252±0.000007, since the same run in units of J, `--couplings 1 T=2.6..2/0.1`,
+gives 2.252±0.007. The printed value is 11% low, and outside the range beside it. A student who works in
+eV could give such numbers, NOTES.md allows them, and the CSV has no Tc to fall back on. At a coupling of
+0.01 it prints 0.023±0.000, and at 0.0001, with `T=0.00026..0.0002/0.00001`, it prints "Tc = 0.000±0.000".
+
+### For the owner to decide
+- **Should noise count as a peak?** `T=3..3.5/0.02` has no transition in it, and no starred row, but says
+  "Tc is near 3.02", because 1.29±0.08 beats 1.25±0.08. Nine of 20 seeds give such a value, as do nine
+  for `T=1.5..2/0.02`. That's the ticket's rule, and nothing warns of it.
+- **Should it say "has no peak" when the peak was left out?** `T=3..2.2/0.2` does, under a table that has
+  3.75, 6.36 and 2.05 at 2.6, 2.4 and 2.2. The last two are listed as left out. Giving no estimate follows
+  SPEC.md, but a student is told something that the table denies.
+- **Should the report warn of errors that are too small just below Tc?** Only README.md does. For `T=2.1`,
+  126 of 150 seeds have an unstarred row. Of those, 20 have a Binder cumulant, and 35 a susceptibility,
+  more than three errors from a long Wolff run's.
+- **Should uncoupled layers be told that there's no estimate?** `--method wolff --shape cubic --couplings
+  1,1,0 T=3..1.8/0.2` gave none for 12 seeds, with `--sizes 8` or `--sizes 4,8`, and advised more sweeps
+  or other temperatures. Each layer orders at 2.269, but they point independently, so that can't help.
+
+With one placing of 20% vacancies, Tc ran from 1.18 to 1.65 over 12 seeds, with errors of about 0.02.
+README.md names that gap, and the report warns of it.
