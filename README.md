@@ -77,44 +77,48 @@ written, 102 if memory was refused, and 141 if a pipe's reader left early, as `h
   30% for a honeycomb, 50% for a triangular lattice, 69% for a cubic one, and 41% with two coupled axes.
 
 ## What's proved and what's tested
-**Proved,** for runs that finish:
+**Proved,** for runs that finish. Reading the command line, the arithmetic of a mean, and printing the
+results are only tested, for all of these rules.
 - The running counts of up arrows and mismatched bonds, and the number of bonds on each axis, always
   equal a full recount. So do the sums Σ s and Σ s s′ that give the magnetization and the energy. That
   the bonds are the right ones for each shape, and the arithmetic on those sums, are only tested.
-- An experiment is refused exactly when it asks for cluster flips and has a field at some step or a
-  negative coupling, and cluster flips are never set up under such conditions. Reading the command
-  line is only tested.
-- A method's transition estimate leaves out, and lists, exactly the temperatures at which one of that
-  method's readings with no field, in any placing, has fewer than `--min-samples` samples. Its crossings
-  come from that method's readings with no field at the other temperatures, and from no others. Finding
-  a crossing among them, and printing the result, are only tested.
+- A well-formed command is refused exactly when it asks for cluster flips and has a field at some step
+  or a negative coupling. Cluster flips are never set up under such conditions.
+- Each method leaves a temperature out of its transition estimate exactly when one of its readings
+  there, with no field, has fewer than `--min-samples` samples, at any size or placing. Its crossings
+  come only from its readings with no field at the other temperatures. Finding a crossing among them is
+  only tested.
 - A crossing has no value exactly when one of that method's left-out temperatures is strictly inside
   its range. Its range, and any value that it has, are what they'd be if those temperatures had never
   been measured. Taking Tc from the two largest sizes' crossing is only tested.
-- Among the rows that it's given, the search for a peak counts just those with no field whose
-  temperature isn't left out. It picks the temperature with the highest mean susceptibility, or the
-  lowest such on a tie, and its range runs between the next counted ones on each side. There's no peak
-  exactly when it lacks one of those, so a rough estimate is never the lowest or highest temperature.
-  A peak has no value exactly when a left-out temperature is strictly inside its range. That the search
-  is given that method's averaged rows and left-out temperatures, the arithmetic of a mean, and printing
-  the result are only tested.
-- No transition is looked for in a chain, or with a negative coupling. One always is in another shape
-  with no vacancies and all couplings positive. Which other magnets fall apart is only tested: at each
-  percolation limit and a millionth below it, and against large lattices at seven shares of vacancies.
+- With one size, the peak is chosen among the kept temperatures: those with no field that aren't left
+  out. It's the one with the highest mean susceptibility, or the lowest such on a tie, and its range runs
+  between the kept ones on either side. There's no peak exactly when it lacks one of those, so a rough
+  estimate is never the lowest or highest temperature. It has no value exactly when a left-out
+  temperature is strictly inside its range. That this search gets the right method's rows and left-out
+  temperatures is only tested.
+
+  **The real peak can be far outside that range.** Noise can pick the highest kept temperature, above
+  all when those near the transition are left out, so check it against the table. REVIEWS.md has examples.
+- No crossing is looked for in a chain, or with a negative coupling. Another shape with no vacancies and
+  all couplings positive is never ruled out. That the same goes for one size's peak is only tested. So is
+  which other magnets fall into lines or islands: at each limit on vacancies and a millionth below it,
+  and against large lattices at seven shares of vacancies.
 - A reading's sample count comes from the lower of the counts for |m| and the energy, or from |m|
   alone if the energy is found never to change. Recording those two series, estimating their counts
   and rounding down are only tested.
 - Each size is run with each method once for each placing, and placing k is the run that the seed plus
   1000k gives alone.
-- An averaged reading takes one reading from each run in its group. Its m, |m|, energy, heat capacity,
+- With several placings, a row averages one reading from each. Its m, |m|, energy, heat capacity,
   susceptibility and Binder cumulant are their plain means, with errors that are never below the scatter
   or the noise. Its sample count is their lowest, and it has no cumulant exactly when one of them has
-  none. That a group is one size and method's placings, the arithmetic of a mean, the other columns, and
-  averaging visits and placings for the transition are only tested.
+  none. The rest is only tested: that the readings are all of one size and method, the other columns,
+  that a single placing's values reach its row unchanged, and the averaging of cumulants for a crossing.
 - Each run has one reading for each step, in the schedule's order. A step is handed the arrows that the
-  last one left. It uses only the kind of flip that it's reported under, set up with its temperature and
-  field and the chosen couplings. It's given the warm-up that was asked for, plus Wolff's extra sweeps,
-  and records as many sweeps as were asked for. Reading the schedule is only tested.
+  last one left, and its flips are set up with its temperature and field and the chosen couplings. It
+  makes as many sweeps as were asked for, plus Wolff's extra ones, and records `--sweeps` samples. It
+  isn't proved that the warm-up comes before the samples, or that a run reported as Wolff uses cluster
+  flips. Both are only tested.
 - At each size and placing, both methods start from the same magnet, with the same bonds and first
   arrows. That it has the vacancies and the start that were asked for is only tested.
 
