@@ -96,6 +96,23 @@ Rough estimate: Tc is near 2.6, from one size.
 A small lattice shifts the peak. For an estimate with an error, compare sizes, as in --sizes 8,16,32.
 END
 
+# Of the kept rows, noise makes the one at 2.7 the highest. The range has to reach across Tc, 2.269.
+expect_ending --sizes 32 --seed 4 T=3..2/0.05 <<'END'
+Transition, Metropolis
+Size 32: the susceptibility peaks somewhere between T = 2.1 and 2.8
+Left out, with fewer than 100 independent samples: T = 2.15, 2.2, 2.25, 2.3, 2.35, 2.4, 2.45, 2.5, 2.55, 2.6
+Rough range: Tc is between 2.1 and 2.8, from one size.
+Temperatures in that range were left out, so there's no closer estimate. Try more sweeps.
+A small lattice shifts the peak. For an estimate with an error, compare sizes, as in --sizes 8,16,32.
+END
+
+# There's no transition here, and the row at 3.02 beats the one at 3 by less than its error.
+expect_ending T=3..3.5/0.02 <<'END'
+Transition, Metropolis
+Size 16: the susceptibility has no clear peak
+No estimate. If there's a transition, try more sweeps or other temperatures.
+END
+
 # A long schedule, with many temperatures that are kept and many that are left out.
 "$PROGRAM" --sizes 2 --warmup 0 --sweeps 20 --min-samples 5 T=0.1..10/0.0001 > out
 grep -q '^Size 2: the susceptibility peaks' out
