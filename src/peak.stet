@@ -28,16 +28,25 @@ pub fn locate(readings: [Reading], left_out: Set<Number>) -> Peak? {
   spec best = highest(counted)
   claim (result is not none)
     == (best is some(center)
-      and (any row in counted { row.step.temperature < center })
-      and (any row in counted { row.step.temperature > center }))
+      and (any row in counted {
+        row.step.temperature < center and stands_clear(counted, center, row.step.temperature)
+      })
+      and (any row in counted {
+        row.step.temperature > center and stands_clear(counted, center, row.step.temperature)
+      }))
+
   claim if result is some(found) {
     best is some(center)
       and (found.temperature is none or found.temperature == center)
       and found.below < center < found.above
       and is_kept(readings, left_out, found.below)
       and is_kept(readings, left_out, found.above)
+      and stands_clear(counted, center, found.below)
+      and stands_clear(counted, center, found.above)
       and every row in counted {
-        if found.below < row.step.temperature < found.above { row.step.temperature == center }
+        if found.below < row.step.temperature < found.above and row.step.temperature != center {
+          not stands_clear(counted, center, row.step.temperature)
+        }
       }
   }
 
@@ -85,8 +94,20 @@ spec fn beats(readings: [Reading], one: Number, other: Number) -> Bool {
   own > others or (own == others and one < other)
 }
 
+// Whether the susceptibility at `one` is above that at `other` by more than three joint errors.
+spec fn stands_clear(readings: [Reading], one: Number, other: Number) -> Bool {
+  mean_at(readings, one) - mean_at(readings, other)
+    > 3.0 * error_at(readings, one).hypot(error_at(readings, other))
+}
+
 spec fn mean_at(readings: [Reading], temperature: Number) -> F64 {
   values =
     readings.filter(row => row.step.temperature == temperature).map(row => row.susceptibility.value)
   if values.is_empty() { 0.0 } else { mean(values) }
+}
+
+spec fn error_at(readings: [Reading], temperature: Number) -> F64 {
+  visits =
+    readings.filter(row => row.step.temperature == temperature).map(row => row.susceptibility)
+  visits.sum(visit => visit.error * visit.error).sqrt() / F64(visits.size)
 }

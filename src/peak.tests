@@ -57,3 +57,38 @@ test "there's no peak if all the temperatures on one side of it were left out" {
   left_out: List<Number> = each([1], [3], [1, 2, 3])
   expect locate(rows([(1, 1.0), (2, 2.0), (3, 1.0)]), Set.of(left_out)) is none
 }
+
+// How far a reading with an error of 10 is from the truth. Two such can differ by just under three
+// joint errors.
+type Noise = Int where -21 <= it <= 21
+type Slope = Int where -3 <= it <= 3
+
+data Hill { top: Int where 1 <= it <= 8, steepness: Int where 1 <= it <= 40 }
+
+test "noise on a curve that's flat, or only rises or only falls, is never a peak" (
+  noise: [Noise; 8],
+  slope: Slope,
+) {
+  readings = List.filled_by(
+    noise.size,
+    at => made_up_row(Number(at + 1), F64(100 + slope * at + noise[at]), error: 10.0),
+  )
+  expect locate_in_all(readings) is none
+}
+
+test "whatever the noise, and whatever is left out, a range holds the true peak" (
+  noise: [Noise; 8],
+  is_short: [Bool; 8],
+  hill: Hill,
+) {
+  var readings = List<Reading>(), left_out = Set<Number>()
+  for at, offset in noise {
+    truth = 400 - hill.steepness * (at + 1 - hill.top).abs()
+    readings.push(made_up_row(Number(at + 1), F64(truth + offset), error: 10.0))
+    if is_short[at] { left_out.add(Number(at + 1)) }
+  }
+
+  if locate(readings, left_out) is some(found) {
+    expect found.below < Number(hill.top) < found.above
+  }
+}
