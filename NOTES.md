@@ -1,10 +1,7 @@
 # Notes
 
 ## Open questions about the spec
-- Should the rough estimate from one size use rows that have too few samples? Its ticket says to use
-  the rows with no field, and doesn't mention samples. SPEC.md and rule 3 leave such temperatures out of
-  the transition estimate, so they're left out here too. That touches a likely first run: the default
-  single flips fall short at 2.2 and 2.4 in `T=3..1.8/0.2`, which gets the range 2 to 2.8 and no value.
+None.
 
 ## Rules that must always hold
 1. The running counts of up arrows and mismatched neighbors equal a full recount.
@@ -26,6 +23,7 @@
    and tells me.
 10. A rough estimate is always one of my schedule's temperatures with no field, and never the lowest or
     highest of them.
+11. I'm given a peak only if it stands clear of the errors on both sides.
 
 ## Other rules
 - Boltzmann's constant is 1. Temperatures are above 0. Numbers are exact, with at most 12 digits
@@ -70,8 +68,10 @@
 - With one size, each method gives a rough estimate from the susceptibility's peak, among the
   temperatures with no field that aren't left out. Each has the plain mean of its rows, before rounding,
   and with several placings those are the averaged rows. The highest wins, and on a tie the lowest
-  temperature, even if the tie is with the highest temperature. Its range runs from the next of them
-  below it to the next above it. If it lacks either, there's no peak, and no warning about vacancies.
+  temperature. Its range ends, on each side, at the nearest of them that's lower by more than three
+  times the root of the sum of the two's squared errors. A temperature's error is the root of the sum of
+  its rows' squared errors, over their number. If either end is missing, there's no clear peak, and no
+  warning about vacancies.
 - The memory table has a row for each stretch in which the field moves one way at one temperature. A
   row has a loop area, −∮ m dh, if it returns to the field where the row before began. A sweep that
   doesn't close, such as `h=0.8..-1..1/0.1` or `h=0..1..-1..0/0.1`, has none.

@@ -50,8 +50,9 @@ written, 102 if memory was refused, and 141 if a pipe's reader left early, as `h
   and each pair of sizes is judged by itself, and the two largest sizes decide for Tc. For a value, use
   more sweeps or cluster flips.
 - One size gives only a rough estimate: the temperature with no field at which the susceptibility is
-  highest, between the next ones below and above it. A small lattice shifts that peak, so the first
-  example says 2.4 for 2.269. If it's highest at the lowest or highest temperature, there's no peak.
+  highest. Its range ends at the nearest ones, below and above, where it's lower by more than three
+  errors of the difference. Without both, there's no clear peak. Noise can still occasionally pass for a
+  peak, so try another seed. A small lattice shifts the peak, so the first example says 2.4 for 2.269.
 
       Transition, Wolff
       Size 16: the susceptibility peaks at T = 2.4, between T = 2.2 and 2.6
@@ -92,14 +93,12 @@ results are only tested, for all of these rules.
   its range. Its range, and any value that it has, are what they'd be if those temperatures had never
   been measured. Taking Tc from the two largest sizes' crossing is only tested.
 - With one size, the peak is chosen among the kept temperatures: those with no field that aren't left
-  out. It's the one with the highest mean susceptibility, or the lowest such on a tie, and its range runs
-  between the kept ones on either side. There's no peak exactly when it lacks one of those, so a rough
-  estimate is never the lowest or highest temperature. It has no value exactly when a left-out
-  temperature is strictly inside its range. That this search gets the right method's rows and left-out
-  temperatures is only tested.
-
-  **The real peak can be far outside that range.** Noise can pick the highest kept temperature, above
-  all when those near the transition are left out, so check it against the table. REVIEWS.md has examples.
+  out. It's the one with the highest mean susceptibility, or the lowest such on a tie. Its range ends at
+  the nearest kept one on each side that's lower by more than three errors of the difference. There's no
+  peak exactly when it lacks one of those, so a rough estimate is never the lowest or highest temperature.
+  It has no value exactly when a left-out temperature is strictly inside its range. The error of a
+  temperature's mean, and that this search gets the right method's rows and left-out temperatures, are
+  only tested.
 - No crossing is looked for in a chain, or with a negative coupling. Another shape with no vacancies and
   all couplings positive is never ruled out. That the same goes for one size's peak is only tested. So is
   which other magnets fall into lines or islands: at each limit on vacancies and a millionth below it,
@@ -134,7 +133,8 @@ src/main.stet does input or output.
 - The transitions in the table above, and Onsager's solution.
 - That a seed repeats its report, and that other sizes and methods don't change a run.
 - The CSV of several placings, against averaging their seeds' own CSVs by hand.
-- The peak in the report, for generated schedules with ties, fields and short rows, against a model.
+- The peak in the report, for generated schedules with ties, errors, fields and short rows, against a
+  model. On made-up curves with up to two errors of noise, a range always holds the true peak.
 - Domains, field loops, schedules and the output.
 
 **Checked at run time:** the range of each number on the command line, that a Wolff sweep has at least

@@ -158,7 +158,7 @@ test "a magnet whose energy never changes has as many samples in any units" with
 
 test "where there's no transition estimate, the report says why" with scenarios {
   with_tool(() => {
-    expect output("--min-samples 1 T=2..3/1").contains("has no peak\nNo estimate.")
+    expect output("--min-samples 1 T=2..3/1").contains("has no clear peak\nNo estimate.")
     expect output("T=2..3/1").contains("samples: T = 2, 3\nNo estimate.")
     expect output("--couplings -1 T=1..4/1").contains("Metropolis\nNo estimate: with a negative")
     expect output("--shape chain T=1..4/1").contains("Metropolis\nNo estimate: a large magnet")

@@ -1,14 +1,15 @@
 // Reads a rough transition off one size, as the temperature at which its susceptibility peaks.
 import ./reading { Reading }
 import ./schedule { Number }
-import ./statistics { mean }
+import ./statistics { Estimate, average }
 
-// `below` and `above` are the next temperatures on each side that weren't left out. The temperature
-// is none if one between those was, since the true peak could as well be there.
+// `below` and `above` are the nearest kept temperatures at which the susceptibility is clearly
+// lower. The temperature is none if one between those was left out, since the true peak could as
+// well be there.
 pub data Peak { temperature: Number?, below: Number, above: Number }
 
-// Takes the rows of one size and method. Returns none if the susceptibility is highest at either
-// end of the temperatures that are kept.
+// Takes the rows of one size and method. Returns none unless the susceptibility is clearly lower
+// somewhere on each side of its highest value.
 pub fn locate(readings: [Reading], left_out: Set<Number>) -> Peak? {
   // A value is a temperature with no field, and there are others below and above it.
   claim if result?.temperature is some(value) {
@@ -25,7 +26,7 @@ pub fn locate(readings: [Reading], left_out: Set<Number>) -> Peak? {
   // The rest comes from the rows with no field that weren't left out, and from no others.
   spec counted =
     readings.filter(row => row.step.field == 0 and not left_out.has(row.step.temperature))
-  spec best = highest(counted)
+  spec best = highest(counted)?.temperature
   claim (result is not none)
     == (best is some(center)
       and (any row in counted {
@@ -54,11 +55,11 @@ pub fn locate(readings: [Reading], left_out: Set<Number>) -> Peak? {
     reading => reading.step.field == 0 and not left_out.has(reading.step.temperature)
   )
   top = try highest(kept)
-  temperatures = kept.map(reading => reading.step.temperature)
-  below = try temperatures.filter(temperature => temperature < top).max()
-  above = try temperatures.filter(temperature => temperature > top).min()
+  lower = clearly_lower(kept, top)
+  below = try lower.filter(temperature => temperature < top.temperature).max()
+  above = try lower.filter(temperature => temperature > top.temperature).min()
   has_gap = left_out.any(temperature => below < temperature < above)
-  Peak { temperature: if has_gap { none } else { top }, below, above }
+  Peak { temperature: if has_gap { none } else { top.temperature }, below, above }
 }
 
 spec fn is_kept(readings: [Reading], left_out: Set<Number>, temperature: Number) -> Bool {
@@ -66,48 +67,73 @@ spec fn is_kept(readings: [Reading], left_out: Set<Number>, temperature: Number)
     and any row in readings { row.step.field == 0 and row.step.temperature == temperature }
 }
 
-data Height { temperature: Number, susceptibility: F64 }
+data Height { temperature: Number, susceptibility: Estimate }
+
+// Each temperature's susceptibility, averaged over its visits.
+fn heights(readings: [Reading]) -> List<Height> {
+  claim every row in readings {
+    any height in result { height.temperature == row.step.temperature }
+  }
+
+  claim every height in result { is_height_of(readings, height) }
+
+  readings.group_by(reading => reading.step.temperature).map((temperature, visits) => Height {
+    temperature,
+    susceptibility: average(visits.map(visit => visit.susceptibility)),
+  })
+}
 
 // The temperature whose visits have the highest mean susceptibility, and the lowest such on a tie.
-fn highest(readings: [Reading]) -> Number? {
+fn highest(readings: [Reading]) -> Height? {
   claim (result is none) == readings.is_empty()
+  claim if result is some(top) { is_height_of(readings, top) }
   claim if result is some(top) {
-    any row in readings { row.step.temperature == top }
+    every row in readings { not beats(readings, row.step.temperature, top.temperature) }
   }
 
-  claim if result is some(top) {
-    every row in readings { not beats(readings, row.step.temperature, top) }
+  heights(readings).min_by(height => (-height.susceptibility.value, height.temperature))
+}
+
+// The temperatures whose susceptibility is below the top's by more than noise would explain.
+fn clearly_lower(readings: [Reading], top: Height) -> List<Number> {
+  proved require is_height_of(readings, top)
+  claim every temperature: Number {
+    result.has(temperature)
+      == ((any row in readings { row.step.temperature == temperature })
+        and stands_clear(readings, top.temperature, temperature))
   }
 
-  heights = readings
-    .group_by(reading => reading.step.temperature)
-    .map((temperature, visits) => Height {
-      temperature,
-      susceptibility: mean(visits.map(visit => visit.susceptibility.value)),
-    })
+  heights(readings)
+    .filter(height => is_clearly_above(top.susceptibility, height.susceptibility))
+    .map(height => height.temperature)
+}
 
-  heights.min_by(height => (-height.susceptibility, height.temperature))?.temperature
+fn is_clearly_above(one: Estimate, other: Estimate) -> Bool {
+  claim result == is_three_errors_above(one, other)
+
+  one.minus(other).is_clearly_positive()
+}
+
+spec fn is_height_of(readings: [Reading], height: Height) -> Bool {
+  (any row in readings { row.step.temperature == height.temperature })
+    and identical(height.susceptibility, mean_at(readings, height.temperature))
 }
 
 spec fn beats(readings: [Reading], one: Number, other: Number) -> Bool {
-  (own, others) = (mean_at(readings, one), mean_at(readings, other))
+  (own, others) = (mean_at(readings, one).value, mean_at(readings, other).value)
   own > others or (own == others and one < other)
 }
 
-// Whether the susceptibility at `one` is above that at `other` by more than three joint errors.
 spec fn stands_clear(readings: [Reading], one: Number, other: Number) -> Bool {
-  mean_at(readings, one) - mean_at(readings, other)
-    > 3.0 * error_at(readings, one).hypot(error_at(readings, other))
+  is_three_errors_above(mean_at(readings, one), mean_at(readings, other))
 }
 
-spec fn mean_at(readings: [Reading], temperature: Number) -> F64 {
-  values =
-    readings.filter(row => row.step.temperature == temperature).map(row => row.susceptibility.value)
-  if values.is_empty() { 0.0 } else { mean(values) }
+spec fn is_three_errors_above(one: Estimate, other: Estimate) -> Bool {
+  one.value - other.value > 3.0 * one.error.hypot(other.error)
 }
 
-spec fn error_at(readings: [Reading], temperature: Number) -> F64 {
+spec fn mean_at(readings: [Reading], temperature: Number) -> Estimate {
   visits =
     readings.filter(row => row.step.temperature == temperature).map(row => row.susceptibility)
-  visits.sum(visit => visit.error * visit.error).sqrt() / F64(visits.size)
+  if visits.is_empty() { Estimate { value: 0.0, error: 0.0 } } else { average(visits) }
 }

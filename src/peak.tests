@@ -22,9 +22,35 @@ test "there's no peak if the susceptibility is highest at the lowest or highest 
 
 test "a tie goes to the lowest temperature, but a lead too small to be printed isn't a tie" {
   expect locate_in_all(rows([(4, 1.0), (3, 2.0), (2, 2.0), (1, 1.0)]))?.temperature == 2
-  expect locate_in_all(rows([(3, 2.0), (2, 2.0), (1, 1.0)]))?.temperature == 2
+  expect locate_in_all(rows([(3, 2.0), (2, 2.0), (1, 1.0)])) is none
   expect locate_in_all(rows([(3, 1.0), (2, 2.0), (1, 2.0)])) is none
   expect locate_in_all(rows([(4, 1.0), (3, 2.000001), (2, 2.0), (1, 1.0)]))?.temperature == 3
+}
+
+// Takes each row's temperature, susceptibility and error.
+fn rows_with_errors(visits: [(Number, F64, F64)]) -> List<Reading> {
+  visits.map(((temperature, value, error)) => made_up_row(temperature, value, error: error))
+}
+
+test "a range ends at the nearest temperature that's lower by more than three joint errors" {
+  // Errors of 3 and 4 make a joint error of 5.
+  (left, below) = each((84.99, Number(2)), (85.0, Number(1)))
+  (right, above) = each((84.99, Number(4)), (85.0, Number(5)))
+  readings = rows_with_errors([
+    (1, 0.0, 4.0),
+    (2, left, 4.0),
+    (3, 100.0, 3.0),
+    (4, right, 4.0),
+    (5, 0.0, 4.0),
+  ])
+  expect locate_in_all(readings) == Peak { temperature: 3, below, above }
+}
+
+test "a temperature's error is the root of its rows' squared errors, over their number" {
+  // The two visits to T = 2 have a mean of 100, with an error of 5. Their scatter doesn't count.
+  side = each(84.99, 85.0)
+  readings = rows_with_errors([(1, side, 0.0), (2, 50.0, 6.0), (3, 0.0, 0.0), (2, 150.0, 8.0)])
+  expect (locate_in_all(readings) is not none) == (side < 85.0)
 }
 
 test "visits to a temperature count by their plain mean" {

@@ -218,7 +218,7 @@ fn rough_transition(experiment: Experiment, run: Run, left_out: [Number]) -> Tex
   subject = "Size {run.grid.size}: the susceptibility"
   listed = left_out_line(experiment, left_out)
   found = peak.locate(run.readings, Set.of(left_out))
-    else return "{subject} has no peak\n" + listed + no_estimate(experiment)
+    else return "{subject} has no clear peak\n" + listed + no_estimate(experiment)
 
   range = ends(found.below, found.above)
   var said = ""

@@ -315,7 +315,7 @@ test "with no peak there's no estimate, and no warning about the vacancies" {
   runs = List.filled(count, peaked_run(:wolff, [1.0, 2.0, 3.0]))
   expect transition_section(one_size(count), runs, :wolff) == """
     Transition, Wolff
-    Size 4: the susceptibility has no peak
+    Size 4: the susceptibility has no clear peak
     No estimate. If there's a transition, try {more} or other temperatures.
 
     """
@@ -323,13 +323,15 @@ test "with no peak there's no estimate, and no warning about the vacancies" {
 
 test "each method's peak is that of its averaged rows, even if no placing peaks there" {
   runs = [
-    peaked_run(:metropolis, [3.0, 2.0, 0.0, 0.0]),
-    peaked_run(:metropolis, [0.0, 2.0, 3.0, 0.0]),
-    peaked_run(:wolff, [0.0, 3.0, 2.0, 0.0]),
-    peaked_run(:wolff, [0.0, 0.0, 2.0, 3.0]),
+    peaked_run(:metropolis, [0.0, 3.0, 2.0, 0.0, 0.0, 0.0]),
+    peaked_run(:metropolis, [0.0, 0.0, 2.0, 3.0, 0.0, 0.0]),
+    peaked_run(:wolff, [0.0, 0.0, 3.0, 2.0, 0.0, 0.0]),
+    peaked_run(:wolff, [0.0, 0.0, 0.0, 2.0, 3.0, 0.0]),
   ]
-  expect transition_section(one_size(2), runs, :metropolis).contains("Tc is near 2,")
-  expect transition_section(one_size(2), runs, :wolff).contains("Tc is near 3,")
+
+  // The placings' scatter keeps the peak's neighbors from being clearly lower.
+  expect transition_section(one_size(2), runs, :metropolis).contains("T = 3, between T = 1 and 5")
+  expect transition_section(one_size(2), runs, :wolff).contains("T = 4, between T = 2 and 6")
 }
 
 test "one placing's short row next to the peak leaves only a range, and for that method alone" {
@@ -349,22 +351,32 @@ test "one placing's short row next to the peak leaves only a range, and for that
 data Visit {
   temperature: Int where 1 <= it <= 7,
   susceptibility: Int where 0 <= it <= 4,
+  has_error: Bool,
   kind: Int where 0 <= it <= 9,
 }
 
 fn Visit.is_short(self) -> Bool { @kind is 0 | 1 }
 fn Visit.has_field(self) -> Bool { @kind is 1 | 2 }
 
+fn Visit.error(self) -> F64 {
+  if @has_error { 0.4 } else { 0.0 }
+}
+
 fn Visit.row(self) -> Reading {
   Reading {
-    ..made_up_row(Number(@temperature), F64(@susceptibility), if @is_short() { 99 } else { 100 }),
+    ..made_up_row(
+      Number(@temperature),
+      F64(@susceptibility),
+      if @is_short() { 99 } else { 100 },
+      @error(),
+    ),
     step: Step { temperature: Number(@temperature), field: if @has_field() { 1 } else { 0 } },
   }
 }
 
 // The line that a student would write, after going up through the temperatures by hand.
 fn expected_peak_line(visits: [Visit]) -> Text {
-  var kept = List<Int>(), top = 0, best = -1.0
+  var kept = List<(Int, F64, F64)>(), top = 0, best = -1.0, best_error = 0.0
   var left_out = List<Int>()
   for temperature in 1..=7 {
     here = visits.filter(visit => visit.temperature == temperature and not visit.has_field())
@@ -372,19 +384,19 @@ fn expected_peak_line(visits: [Visit]) -> Text {
       left_out.push(temperature)
     } else if not here.is_empty() {
       mean = F64(here.sum(visit => visit.susceptibility)) / F64(here.size)
-      if mean > best {
-        top = kept.size
-        best = mean
-      }
-
-      kept.push(temperature)
+      error = here.sum(visit => visit.error().powi(2)).sqrt() / F64(here.size)
+      if mean > best { (top, best, best_error) = (temperature, mean, error) }
+      kept.push((temperature, mean, error))
     }
   }
 
-  if top == 0 or top == kept.size - 1 { return "Size 4: the susceptibility has no peak" }
+  lower = kept
+    .filter(((_, mean, error)) => best - mean > 3.0 * (best_error.powi(2) + error.powi(2)).sqrt())
+    .map(row => row.0)
+  (some(below), some(above)) = (lower.filter(t => t < top).max(), lower.filter(t => t > top).min())
+    else return "Size 4: the susceptibility has no clear peak"
 
-  (below, above) = (kept[top - 1], kept[top + 1])
-  place = if left_out.any(t => below < t < above) { "somewhere" } else { "at T = {kept[top]}," }
+  place = if left_out.any(t => below < t < above) { "somewhere" } else { "at T = {top}," }
   "Size 4: the susceptibility peaks {place} between T = {below} and {above}"
 }
 

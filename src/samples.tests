@@ -60,7 +60,12 @@ pub fn made_up_reading(size: Int, step: Step, crossing: F64, samples: Int) -> Re
 }
 
 // A reading with no field, and just enough samples unless it's given fewer.
-pub fn made_up_row(temperature: Number, susceptibility: F64, samples: Int = 100, error: F64 = 0.0) -> Reading {
+pub fn made_up_row(
+  temperature: Number,
+  susceptibility: F64,
+  samples: Int = 100,
+  error: F64 = 0.0,
+) -> Reading {
   Reading {
     ..made_up_reading(4, Step { temperature, field: 0 }, F64(temperature), samples),
     susceptibility: Estimate { value: susceptibility, error },

@@ -13,6 +13,12 @@ pub fn Estimate.minus(self, other: Estimate) -> Estimate {
   Estimate { value: @value - other.value, error: @error.hypot(other.error) }
 }
 
+// Noise alone often moves an estimate by an error or two, and seldom by this many.
+const clear_margin = 3.0
+
+pub fn Estimate.is_clearly_positive(self) -> Bool { @value > clear_margin * @error }
+pub fn Estimate.is_clearly_negative(self) -> Bool { @value < -(clear_margin * @error) }
+
 // The estimates have to be independent, and count equally.
 pub fn average(estimates: [Estimate]) -> Estimate {
   Estimate {

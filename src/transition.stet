@@ -150,15 +150,12 @@ fn placing_binders(points: [Point]) -> List<Estimate>? {
 }
 
 // Far from the transition the curves touch, and noise makes them cross. So a crossing only counts
-// between leads that are this many errors from zero.
-const clear_margin = 3.0
-
+// between leads that are clear of zero.
 fn find_crossing(leads: [Lead], placings: Int) -> Crossing? {
   var last_ordered: Int? = none
   for at, lead in leads {
-    margin = clear_margin * lead.amount.error
-    if lead.amount.value > margin { last_ordered = at }
-    if lead.amount.value < -margin and last_ordered is some(start) {
+    if lead.amount.is_clearly_positive() { last_ordered = at }
+    if lead.amount.is_clearly_negative() and last_ordered is some(start) {
       return interpolate(leads[start..at + 1], placings)
     }
   }

@@ -9,7 +9,7 @@ expect_ending() {
   diff - ending || { echo "from: $*"; exit 1; }
 }
 
-# The peak is given with its neighbors.
+# The peak is given with the nearest temperatures that are clearly lower.
 expect_ending --method wolff --sweeps 2030 T=3..1.8/0.2 <<'END'
 Transition, Wolff
 Size 16: the susceptibility peaks at T = 2.4, between T = 2.2 and 2.6
@@ -33,7 +33,7 @@ END
 # Visits are averaged. The highest single row is at 2.5.
 expect_ending --seed 23 --method wolff --sizes 8 --sweeps 530 T=2.2..2.8..2.2/0.1 <<'END'
 Transition, Wolff
-Size 8: the susceptibility peaks at T = 2.6, between T = 2.5 and 2.7
+Size 8: the susceptibility peaks at T = 2.6, between T = 2.3 and 2.8
 Rough estimate: Tc is near 2.6, from one size.
 A small lattice shifts the peak. For an estimate with an error, compare sizes, as in --sizes 8,16,32.
 END
@@ -41,7 +41,7 @@ END
 # The row in a field has the highest susceptibility, and is passed over.
 expect_ending --sizes 6 T=1.8 T=2.2 T=4.5 T=2.8,h=0.02 T=3.6,h=0 <<'END'
 Transition, Metropolis
-Size 6: the susceptibility peaks at T = 2.2, between T = 1.8 and 3.6
+Size 6: the susceptibility peaks at T = 2.2, between T = 1.8 and 4.5
 Rough estimate: Tc is near 2.2, from one size.
 A small lattice shifts the peak. For an estimate with an error, compare sizes, as in --sizes 8,16,32.
 END
@@ -49,7 +49,7 @@ END
 # One placing of the vacancies has a warning, and so do three.
 expect_ending --method wolff --sizes 12 --vacancies 0.1 --sweeps 2030 T=2.6..1.4/0.3 <<'END'
 Transition, Wolff
-Size 12: the susceptibility peaks at T = 2, between T = 1.7 and 2.3
+Size 12: the susceptibility peaks at T = 2, between T = 1.7 and 2.6
 Rough estimate: Tc is near 2, from one size.
 A small lattice shifts the peak. For an estimate with an error, compare sizes, as in --sizes 8,16,32.
 Careful: where the vacancies fell can move that peak. Try --placings 10.
@@ -67,13 +67,13 @@ END
 # There's no peak at the lowest temperature, or at the highest.
 expect_ending --method wolff --sizes 8 --vacancies 0.1 --placings 5 --sweeps 1030 T=4..3/0.5 <<'END'
 Transition, Wolff
-Size 8: the susceptibility has no peak
+Size 8: the susceptibility has no clear peak
 No estimate. If there's a transition, try more placings, more sweeps or other temperatures.
 END
 
 expect_ending --method wolff --sizes 8 --sweeps 1030 T=1.6..2/0.2 <<'END'
 Transition, Wolff
-Size 8: the susceptibility has no peak
+Size 8: the susceptibility has no clear peak
 No estimate. If there's a transition, try more sweeps or other temperatures.
 END
 
@@ -113,7 +113,11 @@ Size 16: the susceptibility has no clear peak
 No estimate. If there's a transition, try more sweeps or other temperatures.
 END
 
-# A long schedule, with many temperatures that are kept and many that are left out.
+# A long schedule, with many temperatures that are kept and many that are left out. The highest row,
+# 0.59±0.35, is within three errors of zero. With more sweeps, one stands clear.
 "$PROGRAM" --sizes 2 --warmup 0 --sweeps 20 --min-samples 5 T=0.1..10/0.0001 > out
-grep -q '^Size 2: the susceptibility peaks' out
+grep -q '^Size 2: the susceptibility has no clear peak' out
 grep -q '^Left out, with fewer than 5 ' out
+"$PROGRAM" --sizes 2 --warmup 0 --sweeps 60 --min-samples 30 T=0.1..10/0.0001 > out
+grep -q '^Size 2: the susceptibility peaks' out
+grep -q '^Left out, with fewer than 30 ' out
