@@ -14,6 +14,11 @@ pub data Branch {
 }
 
 pub fn branches(points: [Point]) -> List<Branch> {
+  // A remanence is always the m of a step with no field, at its own temperature.
+  claim every branch in result {
+    if branch.remanence is some(m) { is_measured(points, branch.temperature, m) }
+  }
+
   var found = List<Branch>()
   for isotherm in points.chunks_by(point => point.step.temperature) {
     var start = 0, previous_start: Int? = none
@@ -33,6 +38,14 @@ pub fn branches(points: [Point]) -> List<Branch> {
   }
 
   found
+}
+
+spec fn is_measured(points: [Point], temperature: Number, m: F64) -> Bool {
+  any point in points {
+    point.step.field == 0
+      and point.step.temperature == temperature
+      and identical(point.magnetization, m)
+  }
 }
 
 // The last point before the field turns back, or none if it never moves again.

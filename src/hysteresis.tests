@@ -57,3 +57,35 @@ test "a branch ends at a turn or a new temperature, but not at a pause" {
   expect ends(warmed) == ["1..-1", "-1..1"]
   expect branches(warmed)[1].loop_area is none
 }
+
+// One step of a made-up sweep. There are few fields, so that pauses and stops at zero are common.
+data Stop { stride: Int where 0 <= it <= 3, eighths: Int where -8 <= it <= 8 }
+
+test "any sweep's remanence and coercive field are those that its steps support" (
+  stops: [Stop; 6],
+  is_rising: Bool,
+) {
+  // This works on a rising sweep from h = -4, and mirrors it for a falling one.
+  var path: List<(Int, F64)> = [(-4, -1.0)]
+  for stop in stops {
+    path.push((path[path.size - 1].0 + stop.stride, F64(stop.eighths) / 8.0))
+  }
+
+  sign = if is_rising { 1 } else { -1 }
+  found = branches(at(1, path.map(((h, m)) => (sign * h, F64(sign) * m))))
+  [branch] = found else {
+    expect found.is_empty() and stops.all(stop => stop.stride == 0)
+    return
+  }
+
+  expect branch.remanence == path.first_where(((h, _)) => h == 0).map(((_, m)) => F64(sign) * m)
+
+  // The magnet turns in one stride, which gives the coercive field unless it steps over zero.
+  if path.find_where(((_, m)) => m >= 0.0) is some(turn)
+      and not (path[turn - 1].0 < 0 < path[turn].0) {
+    expect branch.coercive_field is some(field)
+      and F64(path[turn - 1].0) <= F64(sign) * field <= F64(path[turn].0)
+  } else {
+    expect branch.coercive_field is none
+  }
+}
