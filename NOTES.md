@@ -24,6 +24,7 @@ None.
 10. A rough estimate is always one of my schedule's temperatures with no field, and never the lowest or
     highest of them.
 11. I'm given a peak only if it stands clear of the errors on both sides.
+12. A remanence is always the m of a step with no field.
 
 ## Other rules
 - Boltzmann's constant is 1. Temperatures are above 0. Numbers are exact, with at most 12 digits
@@ -75,4 +76,7 @@ None.
 - The memory table has a row for each stretch in which the field moves one way at one temperature. A
   row has a loop area, −∮ m dh, if it returns to the field where the row before began. A sweep that
   doesn't close, such as `h=0.8..-1..1/0.1` or `h=0..1..-1..0/0.1`, has none.
+- A stretch's remanence is the m of its first step with no field, unless it starts there. Its coercive
+  field is interpolated in the first stride where m turns to follow the field. If that stride steps over
+  h = 0, it has none, even if m turns again later.
 - The CSV has the readings only, without the transition or the memory table.

@@ -61,6 +61,9 @@ written, 102 if memory was refused, and 141 if a pipe's reader left early, as `h
 
 - Temperatures with too few samples are left out of the peak too, and listed. If one is inside the
   peak's range, you get that range and no value, as the first example does with single flips.
+- A remanence needs a step at h = 0. If a stride steps over zero, you get a dash for it, and for a
+  coercive field that would come from the same stride, and the memory table ends by saying so. Stop at
+  zero, as in `h=1..0..-1/0.3`. Coercive fields and loop areas are only as fine as the stride.
 - Samples and errors are estimated from the run itself, so they can't allow for what it never saw.
   Just below the transition, single flips can miss a rare reversal of the whole magnet, and their
   errors are then two or three times too small. Use cluster flips there, or many more sweeps.
@@ -99,6 +102,8 @@ results are only tested, for all of these rules.
   It has no value exactly when a left-out temperature is strictly inside its range. The error of a
   temperature's mean, and that this search gets the right method's rows and left-out temperatures, are
   only tested.
+- A remanence is the m of a step with no field, at that row's temperature. Which such step it is, and
+  that a stretch which stops at zero gets one, are only tested.
 - No crossing is looked for in a chain, or with a negative coupling. Another shape with no vacancies and
   all couplings positive is never ruled out. That the same goes for one size's peak is only tested. So is
   which other magnets fall into lines or islands: at each limit on vacancies and a millionth below it,
@@ -135,6 +140,7 @@ src/main.stet does input or output.
 - The CSV of several placings, against averaging their seeds' own CSVs by hand.
 - The peak in the report, for generated schedules with ties, errors, fields and short rows, against a
   model. On made-up curves with up to two errors of noise, a range always holds the true peak.
+- The remanence and the coercive field, for generated sweeps that pause, stop at zero or step over it.
 - Domains, field loops, schedules and the output.
 
 **Checked at run time:** the range of each number on the command line, that a Wolff sweep has at least

@@ -8,7 +8,8 @@ pub data Branch {
   temperature: Number,
   from: Number,
   to: Number,
-  remanence: F64?,       // the magnetization as the field reaches zero
+  skips_zero: Bool,      // whether a stride passes h = 0 without stopping there
+  remanence: F64?,       // the magnetization at the step where the field reaches zero
   coercive_field: F64?,  // where the magnetization turns to follow the field
   loop_area: F64?,       // if this returns to where the last branch began: the work lost per arrow
 }
@@ -28,6 +29,7 @@ pub fn branches(points: [Point]) -> List<Branch> {
         temperature: isotherm[start].step.temperature,
         from: isotherm[start].step.field,
         to: isotherm[end].step.field,
+        skips_zero: any at in 1..branch.size { steps_over_zero(branch[at - 1], branch[at]) },
         remanence: remanence(branch),
         coercive_field: coercive_field(branch),
         loop_area: if previous_start is some(at) { loop_area(isotherm[at..end + 1]) } else { none },
@@ -65,21 +67,27 @@ fn heading(a: Point, b: Point) -> Int { (b.step.field - a.step.field).units.sign
 
 fn Point.field(self) -> F64 { F64(@step.field) }
 
+// The magnet can turn anywhere in such a stride, so a line across it says nothing about h = 0.
+fn steps_over_zero(a: Point, b: Point) -> Bool {
+  a.step.field.units.sign() * b.step.field.units.sign() < 0
+}
+
+// A branch that starts with no field has no field to remember.
 fn remanence(branch: [Point]) -> F64? {
-  y_at_zero_x(branch, point => (point.field(), point.magnetization))
+  if branch[0].step.field == 0 { return none }
+  branch.first_where(point => point.step.field == 0)?.magnetization
 }
 
+// Interpolates the field at the first place where m reaches zero, moving the same way as the field.
 fn coercive_field(branch: [Point]) -> F64? {
-  y_at_zero_x(branch, point => (point.magnetization, point.field()))
-}
-
-// Interpolates y at the first place where x reaches zero, moving the same way as the field.
-fn y_at_zero_x(branch: [Point], coordinates: fn(Point) -> (F64, F64)) -> F64? {
   direction = F64(heading(branch[0], branch[branch.size - 1]))
   for at in 1..branch.size {
-    (x0, y0) = coordinates(branch[at - 1])
-    (x1, y1) = coordinates(branch[at])
-    if x0 * direction < 0.0 <= x1 * direction { return y0 + (y1 - y0) * x0 / (x0 - x1) }
+    (a, b) = (branch[at - 1], branch[at])
+    if a.magnetization * direction < 0.0 <= b.magnetization * direction {
+      if steps_over_zero(a, b) { return none }
+      return a.field()
+        + (b.field() - a.field()) * a.magnetization / (a.magnetization - b.magnetization)
+    }
   }
 
   none

@@ -18,6 +18,7 @@ test "a square loop has full remanence, and the area between its branches" {
       temperature: 1,
       from: 2,
       to: -2,
+      skips_zero: false,
       remanence: 1.0,
       coercive_field: -1.5,
       loop_area: none,
@@ -26,6 +27,7 @@ test "a square loop has full remanence, and the area between its branches" {
       temperature: 1,
       from: -2,
       to: 2,
+      skips_zero: false,
       remanence: -1.0,
       coercive_field: 1.5,
       loop_area: 6.0,
@@ -33,9 +35,16 @@ test "a square loop has full remanence, and the area between its branches" {
   ]
 }
 
-test "a magnet that follows the field has no memory, even if the steps miss zero" {
-  found = branches(at(1, [(3, 0.75), (-1, -0.25), (1, 0.25), (3, 0.75)]))
+test "a magnet that follows the field has no memory" {
+  found = branches(at(1, [(3, 0.75), (0, 0.0), (-1, -0.25), (0, 0.0), (1, 0.25), (3, 0.75)]))
   expect found.map(branch => (branch.remanence, branch.coercive_field)) == [(0.0, 0.0), (0.0, 0.0)]
+  expect found[1].loop_area == 0.0
+}
+
+test "if it turns in the stride that steps over zero, only the loop area is known" {
+  found = branches(at(1, [(3, 0.75), (-1, -0.25), (1, 0.25), (3, 0.75)]))
+  expect found.map(branch => (branch.remanence, branch.coercive_field))
+    == [(none, none), (none, none)]
   expect found[1].loop_area == 0.0
 }
 
@@ -44,6 +53,7 @@ test "what a branch doesn't reach is left out" {
   expect found.size == 2
   for branch in found {
     expect branch.remanence is none and branch.coercive_field is none and branch.loop_area is none
+    expect not branch.skips_zero
   }
 }
 
@@ -79,6 +89,7 @@ test "any sweep's remanence and coercive field are those that its steps support"
   }
 
   expect branch.remanence == path.first_where(((h, _)) => h == 0).map(((_, m)) => F64(sign) * m)
+  expect branch.skips_zero == (sign * branch.to.units > 0 and branch.remanence is none)
 
   // The magnet turns in one stride, which gives the coercive field unless it steps over zero.
   if path.find_where(((_, m)) => m >= 0.0) is some(turn)

@@ -180,11 +180,25 @@ test "a chain has no transition, even if its vacancies make two sizes cross" wit
 
 test "a cold magnet remembers its field until that outweighs its four neighbors" with scenarios {
   with_tool(() => {
-    (_, some(memory)) =
-      output("T=0.01,h=5..-5..5/2").cut_text("Memory of past fields") else panic("no table")
+    text = output("T=0.01,h=5..1..0..-1..-5..-1..0..1..5/2")
+    (_, some(memory)) = text.cut_text("Memory of past fields") else panic("no table")
     expect rows(memory).map(row => row.join(" "))
       == ["0.01 5 -5 1.000 -4.000 -", "0.01 -5 5 -1.000 4.000 16.000"]
+    expect not text.contains("stepped over")
     expect not output("T=1..2/1").contains("Memory")
+  })
+}
+
+test "each memory table says once that a stride stepped over zero" with scenarios {
+  with_tool(() => {
+    tables = output("--sizes 4,5 T=0.01,h=5..-5..5/2").split_text("Memory of past fields").list()
+    expect tables.size == 3
+    for memory in tables[1..] {
+      expect rows(memory).map(row => row.join(" "))
+        == ["0.01 5 -5 - -4.000 -", "0.01 -5 5 - 4.000 16.000"]
+      expect memory.trim().ends_with("Stop there, as in h=1..0..-1/0.3.")
+      expect memory.count("stepped over") == 1
+    }
   })
 }
 

@@ -137,7 +137,11 @@ fn memory_table(run: Run) -> Text? {
   header = ["T", "from h", "to h", "remanence", "coercive field", "loop area"]
   "Memory of past fields, size {run.grid.size}\n"
     + columns(header, branches.map(branch => branch_row(branch)))
+    + (if branches.any(branch => branch.skips_zero) { skipped_zero } else { "" })
 }
+
+const skipped_zero =
+  "A stride stepped over h = 0, so a remanence is missing. Stop there, as in h=1..0..-1/0.3.\n"
 
 fn branch_row(branch: Branch) -> List<Text> {
   [

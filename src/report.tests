@@ -242,9 +242,9 @@ test "the heading, the legend and a picture's title say when there are several p
 }
 
 test "the memory table comes from the averaged m" {
-  steps = [Number(1), -1].map(field => Step { temperature: 1, field })
-  runs = [[1.0, -1.0], [0.5, 0.5]].map(
-    values => made_up_run(4, :metropolis, List.filled_by(2, at => Reading {
+  steps = [Number(1), 0, -1].map(field => Step { temperature: 1, field })
+  runs = [[1.0, 0.0, -1.0], [0.5, 0.5, 0.5]].map(
+    values => made_up_run(4, :metropolis, List.filled_by(3, at => Reading {
       ..made_up_reading(4, steps[at], 2.25, 100),
       magnetization: Estimate { value: values[at], error: 0.0 },
     }))
