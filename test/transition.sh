@@ -70,6 +70,14 @@ Temperatures in that range were left out, so there's no closer estimate. Try mor
 Careful: where the vacancies fell can move that range. Try --placings 10.
 END
 
+# Tc is 4.512. Both sizes start stuck in two domains, and the curves cross where the smaller's melt.
+expect_ending --shape cubic --sizes 4,8 --start random --seed 79 T=1..6/0.5 <<'END'
+Transition, Metropolis
+Sizes 4 and 8: the Binder cumulants cross between T = 1 and 1.5, but cross back by T = 2.5
+Left out, with fewer than 100 independent samples: T = 2
+No estimate. Noise or a stuck domain can do that. Try cooling, or more sweeps.
+END
+
 # A transition is looked for just below a percolation limit, and not at it.
 expect_ending --shape triangular --method wolff --sizes 4,6 --vacancies 0.499999 \
   --sweeps 1000 T=2 T=1 <<'END'
