@@ -95,6 +95,15 @@ fn compare(sizes: [Int], points: [Point], placings: Int) -> List<Comparison> {
     if comparison.crossing is some(crossing) { crossing.temperature is not none }
   }
 
+  // No hotter temperature clearly contradicts a crossing.
+  claim every comparison in result {
+    if comparison.crossing is some(crossing) {
+      every lead in leads(points, comparison.smaller, comparison.larger) {
+        not contradicts(lead, crossing.below)
+      }
+    }
+  }
+
   var comparisons = List<Comparison>()
   for at in 1..sizes.size {
     (smaller, larger) = (sizes[at - 1], sizes[at])
@@ -110,6 +119,11 @@ fn compare(sizes: [Int], points: [Point], placings: Int) -> List<Comparison> {
 
 // How much more ordered the larger size is than the smaller.
 data Lead { temperature: Number, amount: Estimate }
+
+// Whether the larger size is more ordered by three errors, above where a crossing's range begins.
+spec fn contradicts(lead: Lead, below: Number) -> Bool {
+  lead.temperature > below and lead.amount.value > 3.0 * lead.amount.error
+}
 
 fn leads(points: [Point], smaller: Int, larger: Int) -> List<Lead> {
   var found = List<Lead>()

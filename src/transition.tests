@@ -162,3 +162,42 @@ test "with several placings, the two temperatures' weighted errors are added" {
   wavering = estimate_of(crossing_for([9.0, 1.0, -1.0, 1.0, -1.0, -9.0], placings: 2))
   expect wavering.error.is_near((1.0 / 3.6).hypot(1.0), 1e-9)
 }
+
+// How the larger size compares with the smaller at one temperature.
+table Order    | errors_ahead: F64 {
+  clearly_more | 3.1
+  more         | 2.9
+  less         | -2.9
+  clearly_less | -3.1
+}
+
+// Takes the order at the temperatures 1, 2, 3 and so on, and whether each has too few samples.
+fn ordered_as(orders: [(Order, Bool)]) -> List<Point> {
+  var points = List<Point>()
+  for at, (order, is_short) in orders {
+    // The two sizes' errors, of 3% and 4% in 2/3 - U, make a joint one of 5%.
+    gap = 0.1 * (-0.05 * order.errors_ahead).exp()
+    small = Point {
+      ..ideal(8, Number(at + 1)),
+      binder: Estimate { value: 2.0 / 3.0 - 0.1, error: 0.003 },
+    }
+
+    binder = Estimate { value: 2.0 / 3.0 - gap, error: 0.04 * gap }
+    points.extend([
+      small,
+      Point { ..small, size: 16, binder, samples: if is_short { 99 } else { 100 } },
+    ])
+  }
+
+  points
+}
+
+test "the larger size is never clearly more ordered at a kept temperature above a crossing" (
+  orders: [(Order, Bool); 10],
+) {
+  if locate([8, 16], ordered_as(orders), 100, placings: 1).best() is some(crossing) {
+    for at, order in orders {
+      if order == (:clearly_more, false) { expect Number(at + 1) <= crossing.below }
+    }
+  }
+}
