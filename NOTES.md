@@ -23,7 +23,8 @@ None.
    and tells me.
 10. A rough estimate is always one of my schedule's temperatures with no field, and never the lowest or
     highest of them.
-11. I'm given a peak only if it stands clear of the errors on both sides.
+11. I'm given a peak only if it stands clear of the errors on both sides, and a crossing only if no
+    hotter kept temperature clearly contradicts it.
 12. A remanence is always the m of a step with no field.
 
 ## Other rules
@@ -61,11 +62,12 @@ None.
 - For the transition, visits to one temperature are averaged within each placing, and then the placings
   are averaged. A size has no cumulant there if one placing had none on any of its visits, or if every
   placing was frozen.
-- A crossing counts only if the larger size is more ordered by three errors below it, and less ordered
-  by three errors above it. It's interpolated in ln(2/3 − U), where U is the Binder cumulant. Its error
-  combines two temperatures' weighted errors: as the root of their squares with one placing, and as
-  their sum with several.
+- A pair's crossing is its coldest. It counts only if the larger size is more ordered by three errors
+  below it, and less ordered by three errors above it. It's interpolated in ln(2/3 − U), where U is the
+  Binder cumulant. Its error combines two temperatures' weighted errors: as the root of their squares
+  with one placing, and as their sum with several.
 - With two sizes or more, only the two largest give the estimate, or the range that stands in for it.
+  If their curves cross back, there's neither, and no warning about vacancies or placings.
 - With one size, each method gives a rough estimate from the susceptibility's peak, among the
   temperatures with no field that aren't left out. Each has the plain mean of its rows, before rounding,
   and with several placings those are the averaged rows. The highest wins, and on a tie the lowest

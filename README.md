@@ -49,6 +49,10 @@ written, 102 if memory was refused, and 141 if a pipe's reader left early, as `h
 - If a left-out temperature is inside a crossing's range, you get that range and no value. Each method
   and each pair of sizes is judged by itself, and the two largest sizes decide for Tc. For a value, use
   more sweeps or cluster flips.
+- If the larger size is again more ordered, by three errors, at a kept temperature above a crossing, that
+  pair has no crossing. You're told the lowest temperature by which the curves cross back.
+- A magnet can get stuck in domains, above all in a cold run from `--start random`. It can then have an
+  unstarred row, and give a false Tc if no hotter row contradicts it. Try cooling instead.
 - One size gives only a rough estimate: the temperature with no field at which the susceptibility is
   highest. Its range ends at the nearest ones, below and above, where it's lower by more than three
   errors of the difference. Without both, there's no clear peak. Noise can still occasionally pass for a
@@ -95,6 +99,9 @@ results are only tested, for all of these rules.
 - A crossing has no value exactly when one of that method's left-out temperatures is strictly inside
   its range. Its range, and any value that it has, are what they'd be if those temperatures had never
   been measured. Taking Tc from the two largest sizes' crossing is only tested.
+- A crossing that's found stands exactly when the larger size isn't more ordered by three errors at any
+  kept temperature above it. Otherwise the lowest such temperature is named. Working out how much more
+  ordered it is at each temperature, and with what error, is only tested.
 - With one size, the peak is chosen among the kept temperatures: those with no field that aren't left
   out. It's the one with the highest mean susceptibility, or the lowest such on a tie. Its range ends at
   the nearest kept one on each side that's lower by more than three errors of the difference. There's no

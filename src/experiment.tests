@@ -25,7 +25,9 @@ test "a method's readings with no field give its estimate" {
   method = each(Method.all)
   finding = finding_of(sound_runs(method), method)
   expect finding.left_out.is_empty()
-  expect finding.best()?.temperature is some(estimate) and estimate.value.is_near(2.25, 1e-9)
+  expect finding.best() is :cross(crossing)
+    and crossing.temperature is some(estimate)
+    and estimate.value.is_near(2.25, 1e-9)
 
   stray = stray_run(6, method, Step { temperature: 2, field: 0 }, 100)
   expect finding_of(sound_runs(method) + [stray], method).best() != finding.best()
@@ -50,13 +52,15 @@ test "a temperature that's one sample short at one size is listed, and leaves on
   sound = sound_runs(:wolff)
   runs = sound + [stray_run(4, :wolff, step, small), stray_run(6, :wolff, step, large)]
   crossing = Crossing { temperature: none, below: 2, above: 2.5 }
-  expect finding_of(runs, :wolff)
-    == Finding { left_out: [2.2], comparisons: [Comparison { smaller: 4, larger: 6, crossing }] }
+  expect finding_of(runs, :wolff) == Finding {
+    left_out: [2.2],
+    comparisons: [Comparison { smaller: 4, larger: 6, verdict: :cross(crossing) }],
+  }
 
   // With a lower threshold it counts.
   lenient = Experiment { ..heating(), min_samples: 99 }.transition(runs, :wolff)
   expect lenient.left_out.is_empty()
-  expect lenient.best() is some(closer) and closer.above == 2.2
+  expect lenient.best() is :cross(closer) and closer.above == 2.2
 }
 
 test "a temperature that's short in one placing is left out for all, whatever they measured" {
@@ -71,8 +75,10 @@ test "a temperature that's short in one placing is left out for all, whatever th
   }
 
   crossing = Crossing { temperature: none, below: 2, above: 2.5 }
-  expect Experiment { ..heating(), placings: 3 }.transition(runs, :wolff)
-    == Finding { left_out: [2.2], comparisons: [Comparison { smaller: 4, larger: 6, crossing }] }
+  expect Experiment { ..heating(), placings: 3 }.transition(runs, :wolff) == Finding {
+    left_out: [2.2],
+    comparisons: [Comparison { smaller: 4, larger: 6, verdict: :cross(crossing) }],
+  }
 }
 
 // Whether the bonds that have a coupling join the average arrow to a sheet's worth of others.
@@ -103,7 +109,7 @@ test "curves that cross give an estimate just if a large magnet of that kind hol
     couplings = [Number(axes & 1), Number(axes & 2), Number(axes & 4)]
     coupled = Experiment { ..diluted, couplings }
     if holds_together(magnet, large.size, couplings) {
-      expect coupled.transition(sound_runs(:wolff), :wolff).best() is not none
+      expect coupled.transition(sound_runs(:wolff), :wolff).best() is :cross(_)
     } else {
       expect coupled.transition(sound_runs(:wolff), :wolff) fails :falls_apart
     }
@@ -127,7 +133,8 @@ test "a transition is looked for just below each percolation limit, and not at i
   expect at_limit.transition(sound_runs(:wolff), :wolff) fails :falls_apart
 
   just_below = Experiment { ..at_limit, vacancies: limit - Share.units(1) }
-  expect just_below.transition(sound_runs(:wolff), :wolff).best()?.temperature is not none
+  expect just_below.transition(sound_runs(:wolff), :wolff).best() is :cross(crossing)
+    and crossing.temperature is not none
 }
 
 fn vacant_sites(run: Run) -> List<Bool> { run.last_sites.map(site => site is :vacant) }

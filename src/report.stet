@@ -245,7 +245,13 @@ table explanation(reason: NoTransition) -> Str {
 }
 
 fn conclusion(experiment: Experiment, finding: Finding) -> Text {
-  crossing = finding.best() else return no_estimate(experiment)
+  crossing = match finding.best() {
+    :unclear => return no_estimate(experiment)
+    :cross_back(_) =>
+      return "No estimate. Noise or a stuck domain can do that. Try cooling, or more sweeps.\n"
+    :cross(found) => found
+  }
+
   estimate = crossing.temperature else return range_conclusion(experiment, crossing)
 
   covered = if experiment.placings > 1 { "noise and where the vacancies fell" } else { "noise" }
@@ -282,10 +288,18 @@ fn vacancy_warning(experiment: Experiment, effect: Str) -> Text {
 }
 
 fn crossing_line(comparison: Comparison) -> Text {
-  sizes = "Sizes {comparison.smaller} and {comparison.larger}"
-  crossing = comparison.crossing else return "{sizes}: the Binder cumulants don't clearly cross"
-  place = crossing.temperature.map(estimate => "at {with_error(estimate, 3)},") else "somewhere"
-  "{sizes}: the Binder cumulants cross {place} between T = {ends(crossing.below, crossing.above)}"
+  subject = "Sizes {comparison.smaller} and {comparison.larger}: the Binder cumulants"
+  match comparison.verdict {
+    :unclear => "{subject} don't clearly cross"
+    :cross(crossing) => {
+      place = crossing.temperature.map(estimate => "at {with_error(estimate, 3)},") else "somewhere"
+      "{subject} cross {place} between T = {ends(crossing.below, crossing.above)}"
+    }
+    :cross_back(reversal) => {
+      range = ends(reversal.below, reversal.above)
+      "{subject} cross between T = {range}, but cross back by T = {show(reversal.back_by)}"
+    }
+  }
 }
 
 fn ends(below: Number, above: Number) -> Text { "{show(below)} and {show(above)}" }

@@ -1,6 +1,7 @@
 import ./geometry { Grid }
 import ./samples { heating, made_up_reading, made_up_row, made_up_run, square }
 import ./schedule { Step }
+import ./transition { Verdict }
 
 test fixed {
   -0.0004, 3 => "0.000"
@@ -12,7 +13,7 @@ test "an estimate says when it's less sure than its error" {
   crossing = Crossing { temperature: Estimate { value: 2.4, error: 0.03 }, below: 2.1, above: 2.6 }
   sure = Finding {
     left_out: [2, 3],
-    comparisons: [Comparison { smaller: 8, larger: 16, crossing }],
+    comparisons: [Comparison { smaller: 8, larger: 16, verdict: :cross(crossing) }],
   }
 
   diluted = Experiment { ..heating(), vacancies: 0.1 }
@@ -32,23 +33,23 @@ test "with several placings, only an estimate or a range from fewer than five ha
   }
 
   range = Crossing { temperature: none, below: 2.1, above: 2.6 }
-  expect conclusion(experiment, finding_with(range))
+  expect conclusion(experiment, finding_with(:cross(range)))
     == "Range: Tc is between 2.1 and 2.6, from the two largest sizes.\n"
       + "Temperatures in that range were left out, so there's no closer estimate. Try more sweeps.\n"
       + warning
 
   valued = Crossing { ..range, temperature: Estimate { value: 2.4, error: 0.03 } }
-  expect conclusion(experiment, finding_with(valued))
+  expect conclusion(experiment, finding_with(:cross(valued)))
     == "Estimate: Tc = 2.400±0.030, from the two largest sizes.\n"
       + "The error covers noise and where the vacancies fell, but not the bias from small sizes or wide strides.\n"
       + warning
 
-  expect conclusion(experiment, finding_with(none))
+  expect conclusion(experiment, finding_with(:unclear))
     == "No estimate. If there's a transition, try more placings, more sweeps or other temperatures.\n"
 }
 
-fn finding_with(crossing: Crossing?) -> Finding {
-  Finding { left_out: [], comparisons: [Comparison { smaller: 8, larger: 16, crossing }] }
+fn finding_with(verdict: Verdict) -> Finding {
+  Finding { left_out: [], comparisons: [Comparison { smaller: 8, larger: 16, verdict }] }
 }
 
 test "each method gets its own estimate, and its own list of what was left out" {
@@ -266,6 +267,36 @@ test "sizes that don't cross give no estimate" {
     No estimate. If there's a transition, try more sweeps or other temperatures.
 
     """
+}
+
+// Like `cooled_runs`, but at T = 2.8 one size is as ordered as a cold magnet.
+fn runs_ordered_again(size: Int, placings: Int) -> List<Run> {
+  cooled_runs(:wolff, left_out: [1.8], short_size: 4, noise: 0).flat_map(run => {
+    var readings = copy run.readings
+    if run.grid.size == size { readings[0].binder = Estimate { value: 0.66, error: 0.0001 } }
+    List.filled_by(placings, placing => Run { ..run, seed: 1 + 1000 * placing, readings })
+  })
+}
+
+test "curves that cross back lose their crossing, and only the largest pair's lose the estimate" {
+  count = each(1, 2, 5)
+  experiment = Experiment {
+    ..heating(),
+    grids: [square(4), square(6), square(8)],
+    vacancies: 0.1,
+    placings: count,
+  }
+
+  expect transition_section(experiment, runs_ordered_again(8, count), :wolff).lines()[2..] == [
+    "Sizes 6 and 8: the Binder cumulants cross between T = 2.4 and 2.6, but cross back by T = 2.8",
+    "Left out, with fewer than 100 independent samples: T = 1.8",
+    "No estimate. Noise or a stuck domain can do that. Try cooling, or more sweeps.",
+  ]
+
+  lines = transition_section(experiment, runs_ordered_again(6, count), :wolff).lines()
+  expect lines[1]
+    == "Sizes 4 and 6: the Binder cumulants cross between T = 2 and 2.2, but cross back by T = 2.8"
+  expect lines[4].starts_with("Estimate: Tc = ")
 }
 
 test "the discarded sweeps in the heading add up to the longest warm-up" (

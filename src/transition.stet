@@ -11,7 +11,12 @@ pub data Point { size: Int, seed: Int, temperature: Number, binder: Estimate?, s
 // temperature is none if one between those was left out.
 pub data Crossing { temperature: Estimate?, below: Number, above: Number }
 
-pub data Comparison { smaller: Int, larger: Int, crossing: Crossing? }
+// Curves that cross between `below` and `above`, though the larger size is clearly more ordered
+// again at a hotter temperature. `back_by` is the lowest such.
+pub data Reversal { below: Number, above: Number, back_by: Number }
+
+pub type Verdict = unclear | cross(Crossing) | cross_back(Reversal)
+pub data Comparison { smaller: Int, larger: Int, verdict: Verdict }
 pub data Finding { left_out: List<Number>, comparisons: List<Comparison> }
 
 // Whether any size had too few samples, in any placing, on any visit to this temperature.
@@ -29,7 +34,7 @@ pub fn locate(sizes: [Int], points: [Point], min_samples: Int, placings: Int) ->
 
   // A crossing has a value just if no temperature inside its range had too few samples.
   claim every comparison in result.comparisons {
-    if comparison.crossing is some(crossing) {
+    if comparison.verdict is :cross(crossing) {
       (crossing.temperature is none) == any point in points {
         point.samples < min_samples and crossing.below < point.temperature < crossing.above
       }
@@ -56,18 +61,18 @@ pub fn locate(sizes: [Int], points: [Point], min_samples: Int, placings: Int) ->
 }
 
 spec fn lacks_only_value(comparison: Comparison, whole: Comparison) -> Bool {
-  whole.crossing is some(crossing) and identical(comparison, Comparison {
+  whole.verdict is :cross(crossing) and identical(comparison, Comparison {
     ..whole,
-    crossing: Crossing { ..crossing, temperature: none },
+    verdict: :cross(Crossing { ..crossing, temperature: none }),
   })
 }
 
 // The curves bend most near the transition, which is also where samples run short. A straight line
 // across that gap can miss by many errors, so only the range is kept.
 fn withhold_value(comparison: Comparison, left_out: [Number]) -> Comparison {
-  if comparison.crossing is some(crossing)
+  if comparison.verdict is :cross(crossing)
       and left_out.any(temperature => crossing.below < temperature < crossing.above) {
-    return Comparison { ..comparison, crossing: Crossing { ..crossing, temperature: none } }
+    return Comparison { ..comparison, verdict: :cross(Crossing { ..crossing, temperature: none }) }
   }
 
   comparison
@@ -88,16 +93,24 @@ fn undersampled(points: [Point], min_samples: Int) -> Set<Number> {
 
 // Small lattices shift a crossing, and can show one that larger ones don't. So only the two largest
 // sizes give the estimate.
-pub fn Finding.best(self) -> Crossing? { @comparisons.last()?.crossing }
+pub fn Finding.best(self) -> Verdict { @comparisons.last()?.verdict else :unclear }
 
 fn compare(sizes: [Int], points: [Point], placings: Int) -> List<Comparison> {
   claim every comparison in result {
-    if comparison.crossing is some(crossing) { crossing.temperature is not none }
+    if comparison.verdict is :cross(crossing) { crossing.temperature is not none }
+  }
+
+  // Each pair is judged by its own leads.
+  claim every comparison in result {
+    identical(
+      comparison.verdict,
+      judge(leads(points, comparison.smaller, comparison.larger), placings),
+    )
   }
 
   // No hotter temperature clearly contradicts a crossing.
   claim every comparison in result {
-    if comparison.crossing is some(crossing) {
+    if comparison.verdict is :cross(crossing) {
       every lead in leads(points, comparison.smaller, comparison.larger) {
         not contradicts(lead, crossing.below)
       }
@@ -110,7 +123,7 @@ fn compare(sizes: [Int], points: [Point], placings: Int) -> List<Comparison> {
     comparisons.push(Comparison {
       smaller,
       larger,
-      crossing: find_crossing(leads(points, smaller, larger), placings),
+      verdict: judge(leads(points, smaller, larger), placings),
     })
   }
 
@@ -161,6 +174,33 @@ fn placing_binders(points: [Point]) -> List<Estimate>? {
   }
 
   found
+}
+
+// A magnet that has lost its order doesn't regain it as it gets hotter. If it seems to, the
+// crossing may have come from noise or a stuck domain.
+fn judge(leads: [Lead], placings: Int) -> Verdict {
+  // A crossing stands just if no hotter lead contradicts it, and otherwise the lowest is named.
+  spec found = find_crossing(leads, placings)
+  claim match result {
+    :unclear => found is none
+    :cross(crossing) => found is some(same)
+      and identical(crossing, same)
+      and every lead in leads { not contradicts(lead, crossing.below) }
+    :cross_back(reversal) => found is some(crossing)
+      and (reversal.below, reversal.above) == (crossing.below, crossing.above)
+      and (any lead in leads {
+        lead.temperature == reversal.back_by and contradicts(lead, reversal.below)
+      })
+      and every lead in leads {
+        if contradicts(lead, reversal.below) { lead.temperature >= reversal.back_by }
+      }
+  }
+
+  crossing = find_crossing(leads, placings) else return :unclear
+  ordered_again =
+    leads.filter(lead => lead.temperature > crossing.below and lead.amount.is_clearly_positive())
+  back_by = ordered_again.map(lead => lead.temperature).min() else return :cross(crossing)
+  :cross_back(Reversal { below: crossing.below, above: crossing.above, back_by })
 }
 
 // Far from the transition the curves touch, and noise makes them cross. So a crossing only counts

@@ -14,7 +14,11 @@ fn curves(sizes: [Int], temperatures: [Number]) -> List<Point> {
   sizes.flat_map(size => temperatures.map(temperature => ideal(size, temperature)))
 }
 
-fn crossing_of(finding: Finding) -> Crossing { finding.best() else panic("no crossing") }
+fn crossing_of(finding: Finding) -> Crossing {
+  :cross(crossing) = finding.best() else panic("no crossing")
+  crossing
+}
+
 fn estimate_of(crossing: Crossing?) -> Estimate { crossing?.temperature else panic("no value") }
 
 test "the curves' crossing is found, in any order and with repeated visits" {
@@ -22,7 +26,7 @@ test "the curves' crossing is found, in any order and with repeated visits" {
   finding = locate([8, 16, 32], points, 100, placings: 1)
   expect finding.left_out.is_empty()
   expect finding.comparisons.map(pair => (pair.smaller, pair.larger)) == [(8, 16), (16, 32)]
-  expect finding.best() == finding.comparisons[1].crossing
+  expect finding.best() == finding.comparisons[1].verdict
 
   crossing = crossing_of(finding)
   expect estimate_of(crossing).value.is_near(2.25, 1e-9)
@@ -47,28 +51,28 @@ test "whatever an undersampled temperature measured, it has no effect" (value: i
   expect finding.left_out == [temperature]
 
   // Its being left out withholds the value, if it's inside the range.
-  estimate = estimate_of(locate([8, 16], sound, 100, placings: 1).best())
+  estimate = estimate_of(crossing_of(locate([8, 16], sound, 100, placings: 1)))
   crossing = Crossing {
     temperature: if temperature < 2.5 { none } else { estimate },
     below: 2,
     above: 2.5,
   }
 
-  expect finding.comparisons == [Comparison { smaller: 8, larger: 16, crossing }]
+  expect finding.comparisons == [Comparison { smaller: 8, larger: 16, verdict: :cross(crossing) }]
 }
 
 test "there's no estimate without two sizes and both sides of the transition" {
-  expect locate([8, 16], [], 100, placings: 1).best() is none
-  expect locate([8], curves([8], [2, 2.5]), 100, placings: 1).best() is none
-  expect locate([8, 16], curves([8, 16], [2.3, 2.5]), 100, placings: 1).best() is none
-  expect locate([8, 16], curves([8, 16], [2, 2.2]), 100, placings: 1).best() is none
-  expect locate([8, 16], curves([8, 16], [2, 2.5]), 101, placings: 1).best() is none
+  expect locate([8, 16], [], 100, placings: 1).best() is :unclear
+  expect locate([8], curves([8], [2, 2.5]), 100, placings: 1).best() is :unclear
+  expect locate([8, 16], curves([8, 16], [2.3, 2.5]), 100, placings: 1).best() is :unclear
+  expect locate([8, 16], curves([8, 16], [2, 2.2]), 100, placings: 1).best() is :unclear
+  expect locate([8, 16], curves([8, 16], [2, 2.5]), 101, placings: 1).best() is :unclear
 }
 
 test "a crossing of small sizes isn't the estimate if the largest don't cross" {
   finding = locate([8, 16, 32], curves([8, 16], [2, 2.5]) + curves([32], [2.5]), 100, placings: 1)
-  expect finding.comparisons[0].crossing is not none
-  expect finding.best() is none
+  expect finding.comparisons[0].verdict is :cross(_)
+  expect finding.best() is :unclear
 }
 
 // Leads at the temperatures 1, 2, 3 and so on, each with an error of 1.
@@ -195,9 +199,29 @@ fn ordered_as(orders: [(Order, Bool)]) -> List<Point> {
 test "the larger size is never clearly more ordered at a kept temperature above a crossing" (
   orders: [(Order, Bool); 10],
 ) {
-  if locate([8, 16], ordered_as(orders), 100, placings: 1).best() is some(crossing) {
+  if locate([8, 16], ordered_as(orders), 100, placings: 1).best() is :cross(crossing) {
     for at, order in orders {
       if order == (:clearly_more, false) { expect Number(at + 1) <= crossing.below }
     }
   }
+}
+
+test "curves cross back at the lowest kept temperature that's clearly ordered again" {
+  crossed: List<(Order, Bool)> = [
+    (:clearly_more, false),
+    (:less, each(false, true)),
+    (:clearly_less, false),
+  ]
+  doubtful: List<(Order, Bool)> = [(:more, false), (:clearly_more, true)]
+  ordered: List<(Order, Bool)> = [
+    (:clearly_more, false),
+    (:clearly_more, false),
+    (:clearly_less, false),
+  ]
+
+  expect locate([8, 16], ordered_as(crossed + doubtful), 100, placings: 1).best()
+    == :cross(crossing_of(locate([8, 16], ordered_as(crossed), 100, placings: 1)))
+  expect locate([8, 16], ordered_as(crossed + doubtful + ordered).reversed(), 100, placings: 1)
+      .best()
+    == :cross_back(Reversal { below: 1, above: 3, back_by: 6 })
 }
