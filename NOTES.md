@@ -26,6 +26,8 @@ None.
 11. I'm given a peak only if it stands clear of the errors on both sides, and a crossing only if no
     hotter kept temperature clearly contradicts it.
 12. A remanence is always the m of a step with no field.
+13. Giving my couplings, temperatures and fields in a unit that's a power of ten larger or smaller never
+    rounds Tc away.
 
 ## Other rules
 - Boltzmann's constant is 1. Temperatures are above 0. Numbers are exact, with at most 12 digits
@@ -81,4 +83,8 @@ None.
 - A stretch's remanence is the m of its first step with no field, unless it starts there. Its coercive
   field is interpolated in the first stride where m turns to follow the field. If that stride steps over
   h = 0, it has none, even if m turns again later.
+- Write the coupling of largest absolute value as a × 10ᵏ, with 1 ≤ |a| < 10, and k = 0 if all are zero.
+  The energy has 4 decimals, and the coercive field, the loop area, a crossing and Tc have 3. For
+  negative k, each gets −k more. The susceptibility has 2, and for positive k gets k more. A crossing or
+  Tc and its error then take further decimals, until an error above zero no longer prints as zero.
 - The CSV has the readings only, without the transition or the memory table.

@@ -68,6 +68,9 @@ written, 102 if memory was refused, and 141 if a pipe's reader left early, as `h
 - A remanence needs a step at h = 0. If a stride steps over zero, you get a dash for it, and for a
   coercive field that would come from the same stride, and the memory table ends by saying so. Stop at
   zero, as in `h=1..0..-1/0.3`. Coercive fields and loop areas are only as fine as the stride.
+- You can give couplings, temperatures and fields in any one unit. If the strongest coupling is below 1,
+  energies, coercive fields, loop areas and Tc get more decimals, and from 10 up the susceptibility does.
+  The error of a crossing or Tc is never rounded to zero.
 - Samples and errors are estimated from the run itself, so they can't allow for what it never saw.
   Just below the transition, single flips can miss a rare reversal of the whole magnet, and their
   errors are then two or three times too small. Use cluster flips there, or many more sweeps.
@@ -148,6 +151,7 @@ src/main.stet does input or output.
 - The peak in the report, for generated schedules with ties, errors, fields and short rows, against a
   model. On made-up curves with up to two errors of noise, a range always holds the true peak.
 - The remanence and the coercive field, for generated sweeps that pause, stop at zero or step over it.
+- That Tc, its error and the tables keep their digits in units from 10⁻⁵ to 10¹¹.
 - Domains, field loops, schedules and the output.
 
 **Checked at run time:** the range of each number on the command line, that a Wolff sweep has at least

@@ -4,6 +4,7 @@ import ./experiment { Experiment, Method, NoTransition, Run, seed_stride }
 import ./hysteresis { Branch }
 import ./peak
 import ./picture { Site }
+import ./places { Places, places_for }
 import ./placings
 import ./reading { Reading }
 import ./schedule { Number, show }
@@ -13,8 +14,12 @@ import ./wolff
 
 pub fn text(experiment: Experiment, runs: [Run], with_pictures: Bool) -> Text {
   averages = placings.averages(runs, experiment.placings)
+  places = places_for(experiment.couplings)
   var sections: List<Text> = [heading(experiment)]
-  for run in averages { sections.push(readings_table(run, experiment.min_samples)) }
+  for run in averages {
+    sections.push(readings_table(run, experiment.min_samples, places))
+  }
+
   sections.push(legend(experiment))
 
   if with_pictures {
@@ -22,7 +27,7 @@ pub fn text(experiment: Experiment, runs: [Run], with_pictures: Bool) -> Text {
   }
 
   for run in averages {
-    if memory_table(run) is some(table) { sections.push(table) }
+    if memory_table(run, places) is some(table) { sections.push(table) }
   }
 
   for of_size in runs.chunks_by(run => run.grid.size) {
@@ -72,24 +77,24 @@ fn heading(experiment: Experiment) -> Text {
   said
 }
 
-fn readings_table(run: Run, min_samples: Int) -> Text {
+fn readings_table(run: Run, min_samples: Int, places: Places) -> Text {
   header = [
     "T", "h", "m", "|m|", "energy", "heat cap.", "suscept.", "Binder", "domains", "largest", "tau",
     "samples",
   ]
   "Size {run.grid.size}, {run.arrow_count.with_noun("arrow", "arrows")}, {run.method.title}\n"
-    + columns(header, run.readings.map(reading => reading_row(reading, min_samples)))
+    + columns(header, run.readings.map(reading => reading_row(reading, min_samples, places)))
 }
 
-fn reading_row(reading: Reading, min_samples: Int) -> List<Text> {
+fn reading_row(reading: Reading, min_samples: Int, places: Places) -> List<Text> {
   [
     show(reading.step.temperature),
     show(reading.step.field),
     fixed(reading.magnetization.value, 3),
     with_error(reading.absolute_magnetization, 3),
-    fixed(reading.energy.value, 4),
+    fixed(reading.energy.value, places.energy),
     with_error(reading.heat_capacity, 3),
-    fixed(reading.susceptibility.value, 2),
+    fixed(reading.susceptibility.value, places.susceptibility),
     reading.binder.map(binder => with_error(binder, 3)) else "-",
     fixed(reading.domain_count, 1),
     "{fixed(100.0 * reading.largest_domain, 0)}%",
@@ -126,7 +131,7 @@ fn picture_section(run: Run, placing_count: Int) -> Text {
 }
 
 // Returns none if the schedule has no field sweep.
-fn memory_table(run: Run) -> Text? {
+fn memory_table(run: Run, places: Places) -> Text? {
   branches = hysteresis.branches(run.readings.map(reading => hysteresis.Point {
     step: reading.step,
     magnetization: reading.magnetization.value,
@@ -136,21 +141,21 @@ fn memory_table(run: Run) -> Text? {
 
   header = ["T", "from h", "to h", "remanence", "coercive field", "loop area"]
   "Memory of past fields, size {run.grid.size}\n"
-    + columns(header, branches.map(branch => branch_row(branch)))
+    + columns(header, branches.map(branch => branch_row(branch, places)))
     + (if branches.any(branch => branch.skips_zero) { skipped_zero } else { "" })
 }
 
 const skipped_zero =
   "A stride stepped over h = 0, so a remanence is missing. Stop there, as in h=1..0..-1/0.3.\n"
 
-fn branch_row(branch: Branch) -> List<Text> {
+fn branch_row(branch: Branch, places: Places) -> List<Text> {
   [
     show(branch.temperature),
     show(branch.from),
     show(branch.to),
-    fixed_or_dash(branch.remanence),
-    fixed_or_dash(branch.coercive_field),
-    fixed_or_dash(branch.loop_area),
+    fixed_or_dash(branch.remanence, 3),
+    fixed_or_dash(branch.coercive_field, places.memory),
+    fixed_or_dash(branch.loop_area, places.memory),
   ]
 }
 
@@ -201,7 +206,7 @@ fn transition_section(experiment: Experiment, runs: [Run], method: Method) -> Te
     return title + rough_transition(experiment, average, finding.left_out)
   }
 
-  lines = finding.comparisons.map(comparison => crossing_line(comparison))
+  lines = finding.comparisons.map(comparison => crossing_line(experiment, comparison))
   title
     + lines.join("\n")
     + "\n"
@@ -255,7 +260,7 @@ fn conclusion(experiment: Experiment, finding: Finding) -> Text {
   estimate = crossing.temperature else return range_conclusion(experiment, crossing)
 
   covered = if experiment.placings > 1 { "noise and where the vacancies fell" } else { "noise" }
-  var said = "Estimate: Tc = {with_error(estimate, 3)}, from the two largest sizes.\n"
+  var said = "Estimate: Tc = {crossing_value(experiment, estimate)}, from the two largest sizes.\n"
   said += "The error covers {covered}, but not the bias from small sizes or wide strides.\n"
   said + vacancy_warning(experiment, effect: "matter more than that error")
 }
@@ -287,12 +292,13 @@ fn vacancy_warning(experiment: Experiment, effect: Str) -> Text {
   }
 }
 
-fn crossing_line(comparison: Comparison) -> Text {
+fn crossing_line(experiment: Experiment, comparison: Comparison) -> Text {
   subject = "Sizes {comparison.smaller} and {comparison.larger}: the Binder cumulants"
   match comparison.verdict {
     :unclear => "{subject} don't clearly cross"
     :cross(crossing) => {
-      place = crossing.temperature.map(estimate => "at {with_error(estimate, 3)},") else "somewhere"
+      place = crossing.temperature.map(estimate => "at {crossing_value(experiment, estimate)},")
+        else "somewhere"
       "{subject} cross {place} between T = {ends(crossing.below, crossing.above)}"
     }
     :cross_back(reversal) => {
@@ -300,6 +306,13 @@ fn crossing_line(comparison: Comparison) -> Text {
       "{subject} cross between T = {range}, but cross back by T = {show(reversal.back_by)}"
     }
   }
+}
+
+// An error of 0.000 would pass for an exact answer, so it takes as many decimals as it needs.
+fn crossing_value(experiment: Experiment, estimate: Estimate) -> Text {
+  var places = places_for(experiment.couplings).crossing
+  while estimate.error > 0.0 and fixed(estimate.error, places) == fixed(0.0, places) { places += 1 }
+  with_error(estimate, places)
 }
 
 fn ends(below: Number, above: Number) -> Text { "{show(below)} and {show(above)}" }
@@ -314,7 +327,9 @@ fn with_error(estimate: Estimate, places: Int) -> Text {
   "{fixed(estimate.value, places)}±{fixed(estimate.error, places)}"
 }
 
-fn fixed_or_dash(number: F64?) -> Text { number.map(known => fixed(known, 3)) else "-" }
+fn fixed_or_dash(number: F64?, places: Int) -> Text {
+  number.map(known => fixed(known, places)) else "-"
+}
 
 // A number that rounds to zero has no minus sign.
 fn fixed(number: F64, places: Int) -> Text {

@@ -10,6 +10,16 @@ test fixed {
   2.0, 1     => "2.0"
 }
 
+test "a crossing takes further decimals just until its error shows" {
+  (error, shown) = each(
+    (0.0, "2.250±0.000"),
+    (0.00051, "2.250±0.001"),
+    (0.00049, "2.2500±0.0005"),
+    (0.000004, "2.250000±0.000004"),
+  )
+  expect crossing_value(heating(), Estimate { value: 2.25, error }) == shown
+}
+
 test "an estimate says when it's less sure than its error" {
   crossing = Crossing { temperature: Estimate { value: 2.4, error: 0.03 }, below: 2.1, above: 2.6 }
   sure = Finding {

@@ -131,3 +131,13 @@ Sizes 4 and 16: the Binder cumulants cross at 0.9617±0.0005, between T = 0.6 an
 Estimate: Tc = 0.9617±0.0005, from the two largest sizes.
 The error covers noise, but not the bias from small sizes or wide strides.
 END
+
+# The same run in every unit that its temperatures can be written in.
+for power in -5 -4 -3 -2 -1 0 1 2 3 4 5 6 7 8 9 10 11; do
+  "$PROGRAM" --method wolff --sizes 4,8 --sweeps 2000 --couplings "1e$power" \
+    "T=2.6e$power..1.8e$power/0.4e$power" > out
+  sed -n 's/^Estimate: Tc = \(.*\)±\([0-9.]*\),.*/\1 \2/p' out |
+    awk -v unit="1e$power" '{ printf "%.3f %.3f\n", $1 / unit, $2 / unit }'
+done > estimates
+[ "$(wc -l < estimates)" -eq 17 ]
+[ "$(sort -u estimates | wc -l)" -eq 1 ] || { cat estimates; exit 1; }
