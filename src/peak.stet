@@ -54,10 +54,21 @@ pub fn locate(readings: [Reading], left_out: Set<Number>) -> Peak? {
   kept = readings.filter(
     reading => reading.step.field == 0 and not left_out.has(reading.step.temperature)
   )
+  prove identical(kept, counted)
   top = try highest(kept)
   lower = clearly_lower(kept, top)
   below = try lower.filter(temperature => temperature < top.temperature).max()
   above = try lower.filter(temperature => temperature > top.temperature).min()
+
+  // Without these steps, only a long search finds that the ends are the nearest such temperatures.
+  prove every row in kept {
+    stands_clear(kept, top.temperature, row.step.temperature) == lower.has(row.step.temperature)
+  }
+
+  prove every temperature in lower {
+    temperature <= below or temperature == top.temperature or temperature >= above
+  }
+
   has_gap = left_out.any(temperature => below < temperature < above)
   Peak { temperature: if has_gap { none } else { top.temperature }, below, above }
 }
@@ -103,7 +114,13 @@ fn clearly_lower(readings: [Reading], top: Height) -> List<Number> {
         and stands_clear(readings, top.temperature, temperature))
   }
 
-  heights(readings)
+  all = heights(readings)
+  prove every height in all {
+    is_clearly_above(top.susceptibility, height.susceptibility)
+      == stands_clear(readings, top.temperature, height.temperature)
+  }
+
+  all
     .filter(height => is_clearly_above(top.susceptibility, height.susceptibility))
     .map(height => height.temperature)
 }
