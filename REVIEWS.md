@@ -118,3 +118,7 @@ magnet, and give a Tc far below it.
   T=0.0015,h=0.001..-0.001..0.001/0.0001` prints both coercive fields as 0.000, and the CSV doesn't have
   them. In kelvin, `--method wolff --couplings 460 T=1400..800/100` prints every susceptibility as 0.00 or
   0.01, so its peak can't be checked against the table, as README.md advises.
+
+## 2027-01-09, since those reviews
+Bugs 1 to 4 are fixed. That also settles the questions on noise as a peak, the words "has no peak", a
+stuck magnet's row, and rounding in the other columns. README.md gives the limits that remain.
