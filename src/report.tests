@@ -1,4 +1,3 @@
-import arrays
 import ./geometry { Grid }
 import ./samples { heating, made_up_reading, made_up_row, made_up_run, square }
 import ./schedule { Step }
@@ -472,7 +471,7 @@ fn reading_in_unit(reading: Reading, power: Power) -> Reading {
 }
 
 // Takes the readings of sizes 4 and 6 for a coupling of 1.
-fn report_in_unit(readings: [List<Reading>; 2], power: Power) -> Text {
+fn report_in_unit(readings: [List<Reading>], power: Power) -> Text {
   runs = List.filled_by(
     2,
     at => made_up_run(
@@ -501,7 +500,7 @@ test "in any unit, a crossing and Tc are printed to within an error that isn't z
   power: Power,
 ) {
   truth = F64(curves.crossing) / 10_000.0
-  readings = arrays.map([4, 6], size => heating().steps.map(step => {
+  readings = [4, 6].map(size => heating().steps.map(step => {
     reading =
       made_up_reading(size, Step { ..step, temperature: 2 * step.temperature - 2.2 }, truth, 100)
     Reading {
