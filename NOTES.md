@@ -1,15 +1,12 @@
 # Notes
 
-## Open questions about the spec
-None.
-
 ## Rules that must always hold
 1. The running counts of up arrows and mismatched neighbors equal a full recount.
 2. Cluster flips are refused if any step has a field, or any coupling is negative, and only then.
-3. A temperature with too few effectively independent samples is left out, and I'm told so. Its
-   readings have no effect on any crossing, peak or range, but its being left out can withhold a
-   number: I'm never given a value for a crossing, a peak or Tc, whose range has a left-out temperature
-   strictly inside it. Every other crossing or peak keeps its value.
+3. If a method has too few effectively independent samples at a temperature, at any one size, placing or
+   visit with no field, it leaves that temperature out for all of them, and I'm told so. Its readings
+   have no effect on any crossing, peak or range. But the value of a crossing, a peak or Tc is withheld
+   exactly when a left-out temperature is strictly inside its range.
 4. Given long enough, both kinds of flip give the Boltzmann averages of the lattice that I asked for.
 5. The same command and seed give me the same report.
 6. My schedule runs in the order that I wrote it, and each step starts from the arrows that the last
@@ -19,21 +16,18 @@ None.
 8. An averaged error is never below the scatter or the noise. The scatter is the standard deviation of
    the N placings' values, with N − 1, over √N. The noise is the root of the sum of their squared
    errors, over N.
-9. If any one placing has too few samples at a temperature, that method leaves it out for all of them,
-   and tells me.
-10. A rough estimate is always one of my schedule's temperatures with no field, and never the lowest or
-    highest of them.
-11. I'm given a peak only if it stands clear of the errors on both sides, and a crossing only if no
-    hotter kept temperature clearly contradicts it.
-12. A remanence is always the m of a step with no field.
-13. Giving my couplings, temperatures and fields in a unit that's a power of ten larger or smaller never
+9. I'm given a peak only if it stands clear of the errors on both sides. So a rough estimate is always
+   one of my schedule's temperatures with no field, and never the lowest or highest of them.
+10. I'm given a crossing only if no hotter kept temperature clearly contradicts it.
+11. A remanence is always the m of a step with no field.
+12. Giving my couplings, temperatures and fields in a unit that's a power of ten larger or smaller never
     rounds Tc away.
 
 ## Other rules
 - Boltzmann's constant is 1. Temperatures are above 0. Numbers are exact, with at most 12 digits
   before the point and 6 after. They may have an exponent, as in `1e-3`.
 - There's a coupling for each axis, which is a direction of bond. A negative one makes neighbors prefer
-  to differ, and any negative one refuses cluster flips.
+  to differ.
 - A range visits each of its turning points, and its last stride is cut short if need be.
 - A size is at least 2, and a lattice has fewer than 2³² sites. Sizes are reported in rising order.
   With periodic edges, size 2 joins a pair of arrows twice, except in a honeycomb.
@@ -45,19 +39,14 @@ None.
   With two to four, it ends with a warning that they give only a rough idea of their scatter.
 - `--placings` is refused below 1, if the last seed wouldn't fit in a signed 64-bit number, and above 1
   if `--vacancies` is 0. A share that's above 0 is accepted even if it rounds down to no vacancies.
-- With several placings, a row has the plain mean of each value, but the lowest `samples` and the
-  longest `tau`. Its Binder cumulant is missing if any placing's is. The memory table comes from the
-  averaged m, and a picture shows the first placing.
-- Both methods get the same vacancies and first arrows. Adding a size or a method doesn't change the
-  others' readings.
+- With several placings, the domain columns are plain means, the memory table comes from the averaged m,
+  and a picture shows the first placing.
 - A Metropolis sweep tries as many random flips as there are arrows. A Wolff sweep flips a number of
   clusters that comes to about as many arrows. Either makes one more move on the toss of a coin.
 - At each step, Wolff discards 32 sweeps beyond `--warmup`, to find that number of clusters. If a
   measured sweep flips eight times too many arrows, the later ones are shortened to match.
-- Independent samples are counted for |m| and for the energy, and the lower count stands. If |m| never
-  changes, that's one sample. An energy that never changes is ignored.
-- Too few samples is fewer than 100, unless `--min-samples` gives another number. If one size or one
-  visit falls short at a temperature, that method leaves the temperature out for all sizes.
+- Too few samples is fewer than 100, unless `--min-samples` gives another number. If |m| never changes,
+  that's one sample.
 - Susceptibility comes from the variance of |m|. Domains are counted on every tenth sweep.
 - `gain` is how many times more independent samples Wolff got than Metropolis, from as many sweeps.
   `errors apart` uses the noise alone, since both methods have the same placings.
@@ -68,15 +57,12 @@ None.
   below it, and less ordered by three errors above it. It's interpolated in ln(2/3 − U), where U is the
   Binder cumulant. Its error combines two temperatures' weighted errors: as the root of their squares
   with one placing, and as their sum with several.
-- With two sizes or more, only the two largest give the estimate, or the range that stands in for it.
-  If their curves cross back, there's neither, and no warning about vacancies or placings.
-- With one size, each method gives a rough estimate from the susceptibility's peak, among the
-  temperatures with no field that aren't left out. Each has the plain mean of its rows, before rounding,
-  and with several placings those are the averaged rows. The highest wins, and on a tie the lowest
-  temperature. Its range ends, on each side, at the nearest of them that's lower by more than three
-  times the root of the sum of the two's squared errors. A temperature's error is the root of the sum of
-  its rows' squared errors, over their number. If either end is missing, there's no clear peak, and no
-  warning about vacancies.
+- If the two largest sizes' curves cross back, there's neither an estimate nor a range. With no crossing
+  or no clear peak, there's no warning about vacancies or placings.
+- For one size's peak, a temperature's susceptibility is the plain mean of its rows, before rounding, and
+  with several placings those are the averaged rows. Its error is the root of the sum of those rows'
+  squared errors, over their number. The error of a difference is the root of the sum of the two's
+  squared errors.
 - The memory table has a row for each stretch in which the field moves one way at one temperature. A
   row has a loop area, −∮ m dh, if it returns to the field where the row before began. A sweep that
   doesn't close, such as `h=0.8..-1..1/0.1` or `h=0..1..-1..0/0.1`, has none.
