@@ -1,12 +1,7 @@
 #!/bin/sh
 # Tests the whole report of the built program, $PROGRAM, in real runs with --placings.
 set -eu
-
-# Takes the program's arguments, and on standard input its report.
-expect_report() {
-  "$PROGRAM" "$@" > out
-  diff - out || { echo "from: $*"; exit 1; }
-}
+. "$(dirname "$0")/helpers.sh"
 
 # Ten placings give one row for each size and step, and an error that covers their scatter.
 expect_report --method wolff --sizes 8,16 --vacancies 0.2 --placings 10 \

@@ -14,6 +14,15 @@ grep -q 'measures 1,000,000' out
 "$PROGRAM" --csv --sizes 2 --warmup 0 --sweeps 5 T=1..2/0.0001 > out
 [ "$(wc -l < out)" -eq 10002 ]
 
+# A long schedule of one size, with many temperatures that are kept and many that are left out. With
+# few sweeps no peak stands clear of the errors, and with more, one does.
+"$PROGRAM" --sizes 2 --warmup 0 --sweeps 20 --min-samples 5 T=0.1..10/0.0001 > out
+grep -q '^Size 2: the susceptibility has no clear peak' out
+grep -q '^Left out, with fewer than 5 ' out
+"$PROGRAM" --sizes 2 --warmup 0 --sweeps 60 --min-samples 30 T=0.1..10/0.0001 > out
+grep -q '^Size 2: the susceptibility peaks' out
+grep -q '^Left out, with fewer than 30 ' out
+
 # Many placings.
 "$PROGRAM" --sizes 3,4 --method both --vacancies 0.2 --placings 20000 --warmup 0 --sweeps 20 \
   --min-samples 1 T=3..1/1 > out

@@ -1,16 +1,10 @@
 #!/bin/sh
 # Tests what the built program, $PROGRAM, says of the transition in real runs.
 set -eu
-
-# Takes the program's arguments, and on standard input the end of its report.
-expect_ending() {
-  "$PROGRAM" "$@" > out
-  sed -n '/^Transition/,$p' out > ending
-  diff - ending || { echo "from: $*"; exit 1; }
-}
+. "$(dirname "$0")/helpers.sh"
 
 # The answer is 1.519, and interpolating across the four that are left out would give 1.752±0.036.
-expect_ending --shape honeycomb --sizes 6,12 T=2.2..1/0.1 <<'END'
+expect_ending Transition --shape honeycomb --sizes 6,12 T=2.2..1/0.1 <<'END'
 Transition, Metropolis
 Sizes 6 and 12: the Binder cumulants cross somewhere between T = 1.4 and 1.9
 Left out, with fewer than 100 independent samples: T = 1.5, 1.6, 1.7, 1.8
@@ -19,7 +13,7 @@ Temperatures in that range were left out, so there's no closer estimate. Try mor
 END
 
 # Each method is judged by what was left out for it.
-expect_ending --sizes 8,16 --method both T=2.7..1.9/0.2 <<'END'
+expect_ending Transition --sizes 8,16 --method both T=2.7..1.9/0.2 <<'END'
 Transition, Metropolis
 Sizes 8 and 16: the Binder cumulants cross somewhere between T = 2.1 and 2.7
 Left out, with fewer than 100 independent samples: T = 2.3, 2.5
@@ -33,7 +27,7 @@ The error covers noise, but not the bias from small sizes or wide strides.
 END
 
 # Each pair of sizes is judged by its own range, and only the largest pair decides for Tc.
-expect_ending --sizes 4,6,12 --seed 42 T=3..1.8/0.2 <<'END'
+expect_ending Transition --sizes 4,6,12 --seed 42 T=3..1.8/0.2 <<'END'
 Transition, Metropolis
 Sizes 4 and 6: the Binder cumulants cross somewhere between T = 2 and 2.8
 Sizes 6 and 12: the Binder cumulants cross at 2.272±0.056, between T = 1.8 and 2.4
@@ -42,7 +36,7 @@ Estimate: Tc = 2.272±0.056, from the two largest sizes.
 The error covers noise, but not the bias from small sizes or wide strides.
 END
 
-expect_ending --sizes 4,6,12 --seed 29 T=3..1.8/0.2 <<'END'
+expect_ending Transition --sizes 4,6,12 --seed 29 T=3..1.8/0.2 <<'END'
 Transition, Metropolis
 Sizes 4 and 6: the Binder cumulants cross at 2.186±0.064, between T = 2 and 2.4
 Sizes 6 and 12: the Binder cumulants cross somewhere between T = 2 and 2.8
@@ -52,7 +46,7 @@ Temperatures in that range were left out, so there's no closer estimate. Try mor
 END
 
 # A temperature that's left out elsewhere withholds nothing.
-expect_ending --sizes 4,8 --sweeps 2000 --seed 4 T=3..1.8/0.4 T=0.3 <<'END'
+expect_ending Transition --sizes 4,8 --sweeps 2000 --seed 4 T=3..1.8/0.4 T=0.3 <<'END'
 Transition, Metropolis
 Sizes 4 and 8: the Binder cumulants cross at 2.366±0.083, between T = 1.8 and 2.6
 Left out, with fewer than 100 independent samples: T = 0.3
@@ -61,7 +55,7 @@ The error covers noise, but not the bias from small sizes or wide strides.
 END
 
 # With vacancies, the warning is about the range.
-expect_ending --sizes 8,16 --vacancies 0.05 T=2.7..1.7/0.2 <<'END'
+expect_ending Transition --sizes 8,16 --vacancies 0.05 T=2.7..1.7/0.2 <<'END'
 Transition, Metropolis
 Sizes 8 and 16: the Binder cumulants cross somewhere between T = 1.9 and 2.5
 Left out, with fewer than 100 independent samples: T = 2.1, 2.3
@@ -71,7 +65,7 @@ Careful: where the vacancies fell can move that range. Try --placings 10.
 END
 
 # Tc is 4.512. Both sizes start stuck in two domains, and the curves cross where the smaller's melt.
-expect_ending --shape cubic --sizes 4,8 --start random --seed 79 T=1..6/0.5 <<'END'
+expect_ending Transition --shape cubic --sizes 4,8 --start random --seed 79 T=1..6/0.5 <<'END'
 Transition, Metropolis
 Sizes 4 and 8: the Binder cumulants cross between T = 1 and 1.5, but cross back by T = 2.5
 Left out, with fewer than 100 independent samples: T = 2
@@ -79,14 +73,14 @@ No estimate. Noise or a stuck domain can do that. Try cooling, or more sweeps.
 END
 
 # A transition is looked for just below a percolation limit, and not at it.
-expect_ending --shape triangular --method wolff --sizes 4,6 --vacancies 0.499999 \
+expect_ending Transition --shape triangular --method wolff --sizes 4,6 --vacancies 0.499999 \
   --sweeps 1000 T=2 T=1 <<'END'
 Transition, Wolff
 Sizes 4 and 6: the Binder cumulants don't clearly cross
 No estimate. If there's a transition, try more sweeps or other temperatures.
 END
 
-expect_ending --shape triangular --method wolff --sizes 4,6 --vacancies 0.5 \
+expect_ending Transition --shape triangular --method wolff --sizes 4,6 --vacancies 0.5 \
   --sweeps 1000 T=2 T=1 <<'END'
 Transition, Wolff
 No estimate: a large magnet of this kind is only lines or islands, which never order.

@@ -1,12 +1,7 @@
 #!/bin/sh
 # Tests the decimals that the built program, $PROGRAM, prints for small and large couplings.
 set -eu
-
-# Takes the program's arguments, and on standard input its report.
-expect_report() {
-  "$PROGRAM" "$@" > out
-  diff - out || { echo "from: $*"; exit 1; }
-}
+. "$(dirname "$0")/helpers.sh"
 
 # A small coupling gives the energy and Tc more decimals.
 expect_report --method wolff --sizes 8,16 --couplings 0.001 T=0.0026..0.002/0.0001 <<'END'
