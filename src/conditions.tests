@@ -1,14 +1,14 @@
 import ./exact
-import ./samples { Sample }
+import ./fixtures { Layout }
 import ./geometry
 
 test "the energy from the running counts is the sum over bonds and arrows" (
-  sample: Sample,
+  layout: Layout,
   flips: List<u8>,
   field: i8,
   couplings: [i8; 3],
 ) {
-  var magnet = Sample { ..sample, size: min(sample.size, 3) }.magnet()
+  var magnet = Layout { ..layout, size: min(layout.size, 3) }.magnet()
   conditions = exact.held_at(1, Number(field), [
     Number(couplings[0]),
     Number(couplings[1]),
@@ -30,7 +30,7 @@ test "states that tie in energy still tie in any units" (
   couplings: [Small; 3],
   unit: Unit,
 ) {
-  var magnet = Sample { shape, size: 2, percent_vacant: 20, seed }.magnet()
+  var magnet = Layout { shape, size: 2, percent_vacant: 20, seed }.magnet()
   whole = exact.held_at(1, Number(field), [
     Number(couplings[0]),
     Number(couplings[1]),

@@ -1,24 +1,24 @@
-import ./samples { Sample }
+import ./fixtures { Layout }
 
-fn flipped(sample: Sample, arrows: [Int]) -> Magnet {
-  var magnet = sample.magnet()
+fn flipped(layout: Layout, arrows: [Int]) -> Magnet {
+  var magnet = layout.magnet()
   for arrow in arrows { magnet.flip(arrow % magnet.arrow_count()) }
   magnet
 }
 
 test "stripes join across a periodic edge, but not an open one" {
   stripe = [1, 5, 9, 13]
-  expect find(flipped(Sample { shape: :square, size: 4 }, stripe))
+  expect find(flipped(Layout { shape: :square, size: 4 }, stripe))
     == Domains { count: 2, largest: 12 }
-  expect find(flipped(Sample { shape: :square, size: 4, edges: :open }, stripe))
+  expect find(flipped(Layout { shape: :square, size: 4, edges: :open }, stripe))
     == Domains { count: 3, largest: 8 }
 }
 
 test "domains agree with spreading the lowest label until nothing changes" (
-  sample: Sample,
+  layout: Layout,
   flips: List<u8>,
 ) {
-  magnet = flipped(sample, flips.map(flip => Int(flip)))
+  magnet = flipped(layout, flips.map(flip => Int(flip)))
   var labels = List.filled_by(magnet.arrow_count(), arrow => arrow), changed = true
   while changed {
     changed = false

@@ -10,7 +10,7 @@ import ./metropolis { Metropolis }
 import ./picture { Site }
 import ./reading { Reading, Recording }
 import ./schedule { Number, Step }
-import ./transition { Finding, Point }
+import ./transition { BinderPoint, Finding }
 import ./wolff { Wolff }
 
 pub table Method | title: Str {
@@ -87,7 +87,7 @@ pub fn Experiment.run(self) -> List<Run> {
     every run in result {
       identical(
         run,
-        Experiment { ..self, seed: run.seed, placings: 1 }.run_one(run.grid, run.method),
+        Experiment { ..self, seed: run.seed, placings: 1 }.run_schedule(run.grid, run.method),
       )
     }
   }
@@ -107,18 +107,19 @@ pub fn Experiment.run(self) -> List<Run> {
 
   // Without this step, only a long search finds that each Wolff job was checked above.
   prove every job in jobs { job.1 is :metropolis or @methods.has(:wolff) }
-  runs = parallel.filled_by(jobs.size, at => @run_placing(jobs[at].0, jobs[at].1, jobs[at].2))
+  runs = parallel.filled_by(jobs.size, at => {
+    (grid, method, seed) = jobs[at]
+    @placing_alone(seed).run_schedule(grid, method)
+  })
+
   prove every at, run in runs { (run.grid, run.method, run.seed) == jobs[at] }
   prove runs.map(run => (run.grid, run.method, run.seed)) == jobs
   runs
 }
 
-fn Experiment.run_placing(self, grid: Grid, method: Method, seed: Int) -> Run {
-  proved require method is :metropolis or every step in @steps { wolff.is_valid(@conditions(step)) }
-  claim result.grid == grid and result.method == method and result.seed == seed
-  claim result.readings.map(reading => reading.step) == @steps
-
-  Experiment { ..self, seed, placings: 1 }.run_one(grid, method)
+// The experiment that a student would run to get this one placing alone.
+fn Experiment.placing_alone(self, seed: Int) -> Experiment {
+  Experiment { ..self, seed, placings: 1 }
 }
 
 // Why a crossing of the sizes' curves wouldn't be a transition.
@@ -197,17 +198,17 @@ pub spec fn falls_short(
   }
 }
 
-fn points(runs: [Run], method: Method) -> List<Point> {
+fn points(runs: [Run], method: Method) -> List<BinderPoint> {
   // Each of this method's readings with no field is there once, and nothing else is.
   claim identical(result, runs.flat_map(run => expected_points(run, method)))
 
-  var found = List<Point>()
+  var found = List<BinderPoint>()
   for at, run in runs {
     invariant identical(found, runs[..at].flat_map(run => expected_points(run, method)))
 
     for reading in run.readings {
       if run.method != method or reading.step.field != 0 { continue }
-      found.push(Point {
+      found.push(BinderPoint {
         size: run.grid.size,
         seed: run.seed,
         temperature: reading.step.temperature,
@@ -220,9 +221,9 @@ fn points(runs: [Run], method: Method) -> List<Point> {
   found
 }
 
-spec fn expected_points(run: Run, method: Method) -> [Point] {
+spec fn expected_points(run: Run, method: Method) -> [BinderPoint] {
   if run.method != method { return [] }
-  run.readings.filter(reading => reading.step.field == 0).map(reading => Point {
+  run.readings.filter(reading => reading.step.field == 0).map(reading => BinderPoint {
     size: run.grid.size,
     seed: run.seed,
     temperature: reading.step.temperature,
@@ -235,7 +236,8 @@ fn Experiment.conditions(self, step: Step) -> Conditions {
   Conditions { step, couplings: @couplings }
 }
 
-fn Experiment.run_one(self, grid: Grid, method: Method) -> Run {
+// Takes one magnet through the steps, with the first placing's seed.
+fn Experiment.run_schedule(self, grid: Grid, method: Method) -> Run {
   proved require method is :metropolis or every step in @steps { wolff.is_valid(@conditions(step)) }
   claim result.grid == grid and result.method == method and result.seed == @seed
   claim result.readings.map(reading => reading.step) == @steps

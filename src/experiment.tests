@@ -1,6 +1,6 @@
 import graph
 import ./geometry { Shape }
-import ./samples { heating, made_up_reading, made_up_run, square }
+import ./fixtures { heating, made_up_reading, made_up_run, square }
 import ./transition { Comparison, Crossing }
 
 // Runs of `heating` whose curves cross at 2.25, with just enough samples.

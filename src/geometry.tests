@@ -26,16 +26,16 @@ test "neighbors are the arrows that are one unit apart" (
   occupied = grid.choose_occupied(Share.units(percent * 10_000), edit rng)
   expect occupied.count(is_occupied => not is_occupied) == occupied.size * percent / 100
 
-  var places = List<[F64; 3]>()
+  var positions = List<[F64; 3]>()
   for site, is_occupied in occupied {
-    if is_occupied { places.push(position(shape, size, site)) }
+    if is_occupied { positions.push(position(shape, size, site)) }
   }
 
   joined = grid.lattice(occupied)
-  expect joined.arrow_count() == places.size
-  for arrow, a in places {
+  expect joined.arrow_count() == positions.size
+  for arrow, a in positions {
     var near = List<Int>()
-    for other, b in places {
+    for other, b in positions {
       if (a[0] - b[0]).hypot(a[1] - b[1]).hypot(a[2] - b[2]).is_near(1.0, 1e-9) { near.push(other) }
     }
 

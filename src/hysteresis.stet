@@ -1,7 +1,7 @@
 // The magnet's memory of past fields: how far its magnetization lags behind a field sweep.
 import ./schedule { Number, Step }
 
-pub data Point { step: Step, magnetization: F64 }
+pub data LoopPoint { step: Step, magnetization: F64 }
 
 // A stretch of the schedule in which the field moves one way, at one temperature.
 pub data Branch {
@@ -14,7 +14,7 @@ pub data Branch {
   loop_area: F64?,       // if this returns to where the last branch began: the work lost per arrow
 }
 
-pub fn branches(points: [Point]) -> List<Branch> {
+pub fn branches(points: [LoopPoint]) -> List<Branch> {
   // A remanence is always the m of a step with no field, at its own temperature.
   claim every branch in result {
     if branch.remanence is some(m) { is_measured(points, branch.temperature, m) }
@@ -42,7 +42,7 @@ pub fn branches(points: [Point]) -> List<Branch> {
   found
 }
 
-spec fn is_measured(points: [Point], temperature: Number, m: F64) -> Bool {
+spec fn is_measured(points: [LoopPoint], temperature: Number, m: F64) -> Bool {
   any point in points {
     point.step.field == 0
       and point.step.temperature == temperature
@@ -51,10 +51,10 @@ spec fn is_measured(points: [Point], temperature: Number, m: F64) -> Bool {
 }
 
 // The last point before the field turns back, or none if it never moves again.
-fn branch_end(points: [Point], start: Int) -> Int? {
+fn branch_end(points: [LoopPoint], start: Int) -> Int? {
   var direction = 0
   for at in start + 1..points.size {
-    move = heading(points[at - 1], points[at])
+    move = field_direction(points[at - 1], points[at])
     if move * direction < 0 { return at - 1 }
     if move != 0 { direction = move }
   }
@@ -63,24 +63,24 @@ fn branch_end(points: [Point], start: Int) -> Int? {
 }
 
 // 1 if the field rises from a to b, -1 if it falls, and otherwise 0.
-fn heading(a: Point, b: Point) -> Int { (b.step.field - a.step.field).units.sign() }
+fn field_direction(a: LoopPoint, b: LoopPoint) -> Int { (b.step.field - a.step.field).units.sign() }
 
-fn Point.field(self) -> F64 { F64(@step.field) }
+fn LoopPoint.field(self) -> F64 { F64(@step.field) }
 
 // The magnet can turn anywhere in such a stride, so a line across it says nothing about h = 0.
-fn steps_over_zero(a: Point, b: Point) -> Bool {
+fn steps_over_zero(a: LoopPoint, b: LoopPoint) -> Bool {
   a.step.field.units.sign() * b.step.field.units.sign() < 0
 }
 
 // A branch that starts with no field has no field to remember.
-fn remanence(branch: [Point]) -> F64? {
+fn remanence(branch: [LoopPoint]) -> F64? {
   if branch[0].step.field == 0 { return none }
   branch.first_where(point => point.step.field == 0)?.magnetization
 }
 
 // Interpolates the field at the first place where m reaches zero, moving the same way as the field.
-fn coercive_field(branch: [Point]) -> F64? {
-  direction = F64(heading(branch[0], branch[branch.size - 1]))
+fn coercive_field(branch: [LoopPoint]) -> F64? {
+  direction = F64(field_direction(branch[0], branch[branch.size - 1]))
   for at in 1..branch.size {
     (a, b) = (branch[at - 1], branch[at])
     if a.magnetization * direction < 0.0 <= b.magnetization * direction {
@@ -94,7 +94,7 @@ fn coercive_field(branch: [Point]) -> F64? {
 }
 
 // Returns -∮ m dh, which is positive if m lags, or none if the field doesn't end where it began.
-fn loop_area(points: [Point]) -> F64? {
+fn loop_area(points: [LoopPoint]) -> F64? {
   if points[0].step.field != points[points.size - 1].step.field { return none }
 
   var area = 0.0

@@ -1,12 +1,12 @@
 // Takes each point as a field and a magnetization.
-fn at(temperature: Number, path: [(Int, F64)]) -> List<Point> {
-  path.map(((field, magnetization)) => Point {
+fn at(temperature: Number, path: [(Int, F64)]) -> List<LoopPoint> {
+  path.map(((field, magnetization)) => LoopPoint {
     step: Step { temperature, field: Number(field) },
     magnetization,
   })
 }
 
-fn ends(points: [Point]) -> List<Text> {
+fn ends(points: [LoopPoint]) -> List<Text> {
   branches(points).map(branch => "{schedule.show(branch.from)}..{schedule.show(branch.to)}")
 }
 

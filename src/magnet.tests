@@ -1,7 +1,7 @@
-import ./samples { Sample }
+import ./fixtures { Layout }
 
-test "the running counts equal a recount after each flip" (sample: Sample, flips: List<u8>) {
-  var magnet = sample.magnet()
+test "the running counts equal a recount after each flip" (layout: Layout, flips: List<u8>) {
+  var magnet = layout.magnet()
   for flip in flips {
     magnet.flip(Int(flip) % magnet.arrow_count())
 
@@ -18,17 +18,17 @@ test "the running counts equal a recount after each flip" (sample: Sample, flips
 }
 
 test "one flipped arrow differs from each of its neighbors" {
-  var wrapped = Sample { shape: :square, size: 3 }.magnet()
+  var wrapped = Layout { shape: :square, size: 3 }.magnet()
   wrapped.flip(0)
   expect (wrapped.up_count, wrapped.mismatched) == (8, [2, 2, 0])
 
-  var open = Sample { shape: :square, size: 3, edges: :open }.magnet()
+  var open = Layout { shape: :square, size: 3, edges: :open }.magnet()
   open.flip(1)
   expect (open.up_count, open.mismatched) == (8, [2, 1, 0])
 }
 
 test "a ring of two arrows has two bonds" {
-  var ring = Sample { shape: :chain, size: 2 }.magnet()
+  var ring = Layout { shape: :chain, size: 2 }.magnet()
   ring.flip(0)
   expect ring.mismatched == [2, 0, 0]
 }

@@ -21,8 +21,8 @@ fn rows(text: Str) -> List<List<Text>> {
 fn number(text: Str?) -> F64 { text?.to_float() else panic("expected a number") }
 
 fn rounds_to(cell: Str?, shown: Str) -> Bool {
-  places = shown.cut('.').1?.size else 0
-  number(number(cell).to_fixed(places)) == number(shown)
+  decimals = shown.cut('.').1?.size else 0
+  number(number(cell).to_fixed(decimals)) == number(shown)
 }
 
 test "a cold magnet stays in its ground state" with scenarios {

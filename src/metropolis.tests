@@ -1,18 +1,18 @@
 import ./exact { held_at }
-import ./samples { Sample }
+import ./fixtures { Layout }
 import ./schedule { Number }
 
 // Chance alone misplaces about 0.01 of the visits.
 test "single flips visit each state as often as Boltzmann says" {
-  (sample, conditions) = each(
-    (Sample { shape: :chain, size: 4, edges: :open }, held_at(1.5, 0.4, [1, 0, 0])),
-    (Sample { shape: :square, size: 2 }, held_at(4, -0.3, [1, 0.5, 0])),
-    (Sample { shape: :triangular, size: 2, edges: :open }, held_at(2, 0.5, [-1, 0.5, -0.7])),
-    (Sample { shape: :cubic, size: 2, percent_vacant: 50 }, held_at(3, 0, [1, 0.2, 0.6])),
-    (Sample { shape: :square, size: 2 }, held_at(1, 0, [0, 0, 0])),  // Every flip is accepted.
+  (layout, conditions) = each(
+    (Layout { shape: :chain, size: 4, edges: :open }, held_at(1.5, 0.4, [1, 0, 0])),
+    (Layout { shape: :square, size: 2 }, held_at(4, -0.3, [1, 0.5, 0])),
+    (Layout { shape: :triangular, size: 2, edges: :open }, held_at(2, 0.5, [-1, 0.5, -0.7])),
+    (Layout { shape: :cubic, size: 2, percent_vacant: 50 }, held_at(3, 0, [1, 0.2, 0.6])),
+    (Layout { shape: :square, size: 2 }, held_at(1, 0, [0, 0, 0])),  // Every flip is accepted.
   )
 
-  var magnet = sample.magnet(), rng = random.new(1)
+  var magnet = layout.magnet(), rng = random.new(1)
   var visits = List.filled(1 << magnet.arrow_count(), 0)
   rule = Metropolis(conditions)
   for _ in 0..40_000 {
@@ -24,12 +24,12 @@ test "single flips visit each state as often as Boltzmann says" {
 }
 
 test "a flip's chance is min(1, exp(-ΔE / T)), for the energies before and after it" (
-  sample: Sample,
+  layout: Layout,
   flips: List<u8>,
   field: i8,
   couplings: [i8; 3],
 ) {
-  var magnet = Sample { ..sample, size: min(sample.size, 3) }.magnet()
+  var magnet = Layout { ..layout, size: min(layout.size, 3) }.magnet()
   conditions =
     held_at(50, Number(field), [Number(couplings[0]), Number(couplings[1]), Number(couplings[2])])
   rule = Metropolis(conditions)

@@ -52,7 +52,7 @@ pub data Invalid { message: Text }
 fn invalid(message: Str) -> Invalid { Invalid { message } }
 
 pub fn Options.experiment(self) -> Experiment {
-  steps = schedule.parse(@schedule) catch e { fail invalid("{e.leg}: {e.problem.message}") }
+  steps = schedule.parse(@schedule) catch e { fail invalid("{e.part}: {e.problem.message}") }
   grids = @grids()
   vacancies = parse_vacancies(@vacancies)
   if @placings > 1 and vacancies == 0 {

@@ -1,4 +1,4 @@
-import ./samples { made_up_row }
+import ./fixtures { made_up_row }
 import ./schedule { Step }
 
 // Takes each row's temperature and susceptibility.

@@ -1,5 +1,5 @@
 import ./experiment { Experiment }
-import ./samples { heating, made_up_reading }
+import ./fixtures { heating, made_up_reading }
 import ./statistics { Estimate }
 
 // Each quantity is a different multiple of x, so that they can't be mistaken for each other.

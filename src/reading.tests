@@ -1,10 +1,10 @@
 import random
 import ./exact { held_at }
 import ./metropolis { Metropolis }
-import ./samples { Sample }
+import ./fixtures { Layout }
 
-fn measure(sample: Sample, conditions: Conditions, sweeps: Int, seed: Int) -> Reading {
-  var magnet = sample.magnet(), rng = random.new(seed)
+fn measure(layout: Layout, conditions: Conditions, sweeps: Int, seed: Int) -> Reading {
+  var magnet = layout.magnet(), rng = random.new(seed)
   var recording = Recording(conditions, magnet.arrow_count())
   rule = Metropolis(conditions)
   for sweep in -20..sweeps {
@@ -16,12 +16,12 @@ fn measure(sample: Sample, conditions: Conditions, sweeps: Int, seed: Int) -> Re
 }
 
 test "over many seeds, each quantity misses its exact value by about its error" {
-  sample = Sample { shape: :square, size: 3, percent_vacant: 12 }
+  layout = Layout { shape: :square, size: 3, percent_vacant: 12 }
   conditions = held_at(2.5, 0.2, [1, 0.7, 0])
-  expected = exact.averages(sample.magnet(), conditions)
+  expected = exact.averages(layout.magnet(), conditions)
   var squared_misses = [0.0; 6]
   for seed in 0..50 {
-    for at, estimate in exact.estimates(measure(sample, conditions, 2000, seed)) {
+    for at, estimate in exact.estimates(measure(layout, conditions, 2000, seed)) {
       squared_misses[at] += ((estimate.value - expected[at]) / estimate.error).powi(2)
     }
   }
@@ -30,13 +30,13 @@ test "over many seeds, each quantity misses its exact value by about its error" 
 }
 
 test "a frozen magnet gives one sample, however long it runs" {
-  reading = measure(Sample { shape: :square, size: 4 }, held_at(0.01, 0, [1, 1, 0]), 500, 1)
+  reading = measure(Layout { shape: :square, size: 4 }, held_at(0.01, 0, [1, 1, 0]), 500, 1)
   expect reading.independent_samples == 1
   expect (reading.energy.value, reading.heat_capacity.value) == (-2.0, 0.0)
 }
 
 test "free arrows give many samples, though their energy never changes" {
-  reading = measure(Sample { shape: :square, size: 4 }, held_at(1, 0, [0, 0, 0]), 500, 1)
+  reading = measure(Layout { shape: :square, size: 4 }, held_at(1, 0, [0, 0, 0]), 500, 1)
   expect reading.independent_samples > 300
 }
 
@@ -88,7 +88,7 @@ test whole_samples {
 
 test "a ring has a domain for each mismatched bond" {
   // Four free arrows have 2 such bonds on average, and one time in 8 they're one domain with none.
-  reading = measure(Sample { shape: :chain, size: 4 }, held_at(1, 0, [0, 0, 0]), 40_000, 1)
+  reading = measure(Layout { shape: :chain, size: 4 }, held_at(1, 0, [0, 0, 0]), 40_000, 1)
   expect reading.domain_count.is_near(2.0 + 1.0 / 8.0, 0.05)
   expect reading.largest_domain.is_near(F64(2 * 4 + 8 * 3 + 4 * 2 + 2 * 1) / 16.0 / 4.0, 0.015)
 }

@@ -4,7 +4,7 @@ import ./experiment { Experiment, Method, NoTransition, Run, seed_stride }
 import ./hysteresis { Branch }
 import ./peak
 import ./picture { Site }
-import ./places { Places, places_for }
+import ./decimals { Decimals, decimals_for }
 import ./placings
 import ./reading { Reading }
 import ./schedule { Number, show }
@@ -14,10 +14,10 @@ import ./wolff
 
 pub fn text(experiment: Experiment, runs: [Run], with_pictures: Bool) -> Text {
   averages = placings.averages(runs, experiment.placings)
-  places = places_for(experiment.couplings)
-  var sections: List<Text> = [heading(experiment)]
+  decimals = decimals_for(experiment.couplings)
+  var sections: List<Text> = [preamble(experiment)]
   for run in averages {
-    sections.push(readings_table(run, experiment.min_samples, places))
+    sections.push(readings_table(run, experiment.min_samples, decimals))
   }
 
   sections.push(legend(experiment))
@@ -27,7 +27,7 @@ pub fn text(experiment: Experiment, runs: [Run], with_pictures: Bool) -> Text {
   }
 
   for run in averages {
-    if memory_table(run, places) is some(table) { sections.push(table) }
+    if memory_table(run, decimals) is some(table) { sections.push(table) }
   }
 
   for of_size in runs.chunks_by(run => run.grid.size) {
@@ -54,7 +54,7 @@ pub fn refusal(reason: wolff.Refusal) -> Text {
   "cluster flips are invalid {why}. Use --method metropolis"
 }
 
-fn heading(experiment: Experiment) -> Text {
+fn preamble(experiment: Experiment) -> Text {
   grid = experiment.grids[0]
   couplings = experiment.couplings[..grid.shape.axes].map(coupling => show(coupling)).join(",")
   extra = if experiment.methods.has(:wolff) {
@@ -77,24 +77,24 @@ fn heading(experiment: Experiment) -> Text {
   said
 }
 
-fn readings_table(run: Run, min_samples: Int, places: Places) -> Text {
+fn readings_table(run: Run, min_samples: Int, decimals: Decimals) -> Text {
   header = [
     "T", "h", "m", "|m|", "energy", "heat cap.", "suscept.", "Binder", "domains", "largest", "tau",
     "samples",
   ]
   "Size {run.grid.size}, {run.arrow_count.with_noun("arrow", "arrows")}, {run.method.title}\n"
-    + columns(header, run.readings.map(reading => reading_row(reading, min_samples, places)))
+    + columns(header, run.readings.map(reading => reading_row(reading, min_samples, decimals)))
 }
 
-fn reading_row(reading: Reading, min_samples: Int, places: Places) -> List<Text> {
+fn reading_row(reading: Reading, min_samples: Int, decimals: Decimals) -> List<Text> {
   [
     show(reading.step.temperature),
     show(reading.step.field),
     fixed(reading.magnetization.value, 3),
     with_error(reading.absolute_magnetization, 3),
-    fixed(reading.energy.value, places.energy),
+    fixed(reading.energy.value, decimals.energy),
     with_error(reading.heat_capacity, 3),
-    fixed(reading.susceptibility.value, places.susceptibility),
+    fixed(reading.susceptibility.value, decimals.susceptibility),
     reading.binder.map(binder => with_error(binder, 3)) else "-",
     fixed(reading.domain_count, 1),
     "{fixed(100.0 * reading.largest_domain, 0)}%",
@@ -131,8 +131,8 @@ fn picture_section(run: Run, placing_count: Int) -> Text {
 }
 
 // Returns none if the schedule has no field sweep.
-fn memory_table(run: Run, places: Places) -> Text? {
-  branches = hysteresis.branches(run.readings.map(reading => hysteresis.Point {
+fn memory_table(run: Run, decimals: Decimals) -> Text? {
+  branches = hysteresis.branches(run.readings.map(reading => hysteresis.LoopPoint {
     step: reading.step,
     magnetization: reading.magnetization.value,
   }))
@@ -141,21 +141,21 @@ fn memory_table(run: Run, places: Places) -> Text? {
 
   header = ["T", "from h", "to h", "remanence", "coercive field", "loop area"]
   "Memory of past fields, size {run.grid.size}\n"
-    + columns(header, branches.map(branch => branch_row(branch, places)))
+    + columns(header, branches.map(branch => branch_row(branch, decimals)))
     + (if branches.any(branch => branch.skips_zero) { skipped_zero } else { "" })
 }
 
 const skipped_zero =
   "A stride stepped over h = 0, so a remanence is missing. Stop there, as in h=1..0..-1/0.3.\n"
 
-fn branch_row(branch: Branch, places: Places) -> List<Text> {
+fn branch_row(branch: Branch, decimals: Decimals) -> List<Text> {
   [
     show(branch.temperature),
     show(branch.from),
     show(branch.to),
     fixed_or_dash(branch.remanence, 3),
-    fixed_or_dash(branch.coercive_field, places.memory),
-    fixed_or_dash(branch.loop_area, places.memory),
+    fixed_or_dash(branch.coercive_field, decimals.memory),
+    fixed_or_dash(branch.loop_area, decimals.memory),
   ]
 }
 
@@ -310,9 +310,12 @@ fn crossing_line(experiment: Experiment, comparison: Comparison) -> Text {
 
 // An error of 0.000 would pass for an exact answer, so it takes as many decimals as it needs.
 fn crossing_value(experiment: Experiment, estimate: Estimate) -> Text {
-  var places = places_for(experiment.couplings).crossing
-  while estimate.error > 0.0 and fixed(estimate.error, places) == fixed(0.0, places) { places += 1 }
-  with_error(estimate, places)
+  var decimals = decimals_for(experiment.couplings).crossing
+  while estimate.error > 0.0 and fixed(estimate.error, decimals) == fixed(0.0, decimals) {
+    decimals += 1
+  }
+
+  with_error(estimate, decimals)
 }
 
 fn ends(below: Number, above: Number) -> Text { "{show(below)} and {show(above)}" }
@@ -323,16 +326,16 @@ fn columns(header: [Str], rows: [List<Text>]) -> Text {
   unicode.format_table(lines, List.filled(header.size, unicode.Align.right))
 }
 
-fn with_error(estimate: Estimate, places: Int) -> Text {
-  "{fixed(estimate.value, places)}±{fixed(estimate.error, places)}"
+fn with_error(estimate: Estimate, decimals: Int) -> Text {
+  "{fixed(estimate.value, decimals)}±{fixed(estimate.error, decimals)}"
 }
 
-fn fixed_or_dash(number: F64?, places: Int) -> Text {
-  number.map(known => fixed(known, places)) else "-"
+fn fixed_or_dash(number: F64?, decimals: Int) -> Text {
+  number.map(known => fixed(known, decimals)) else "-"
 }
 
 // A number that rounds to zero has no minus sign.
-fn fixed(number: F64, places: Int) -> Text {
-  digits = number.abs().to_fixed(places)
-  if number < 0.0 and digits != F64(0).to_fixed(places) { "-{digits}" } else { digits }
+fn fixed(number: F64, decimals: Int) -> Text {
+  digits = number.abs().to_fixed(decimals)
+  if number < 0.0 and digits != F64(0).to_fixed(decimals) { "-{digits}" } else { digits }
 }

@@ -1,5 +1,5 @@
 import ./geometry { Grid }
-import ./samples { heating, made_up_reading, made_up_row, made_up_run, square }
+import ./fixtures { heating, made_up_reading, made_up_row, made_up_run, square }
 import ./schedule { Step }
 import ./transition { Verdict }
 
@@ -235,12 +235,12 @@ test "over several placings, the methods' errors cover the scatter, but their ga
     == "2 0.600±0.200 0.700±0.100 2.0 *25 100 12.0x"
 }
 
-test "the heading, the legend and a picture's title say when there are several placings" {
+test "the preamble, the legend and a picture's title say when there are several placings" {
   cube = Grid { ..square(2), shape: :cubic }
   one = Experiment { ..heating(), grids: [cube], methods: [:wolff], vacancies: 0.2, seed: -7 }
   two = Experiment { ..one, placings: 2 }
-  expect heading(two)
-    == heading(one)
+  expect preamble(two)
+    == preamble(one)
       + "Averages over 2 placings of the vacancies, with seeds -7 to 993 in strides of 1000.\n"
   expect legend(two)
     == legend(one)
@@ -309,13 +309,13 @@ test "curves that cross back lose their crossing, and only the largest pair's lo
   expect lines[4].starts_with("Estimate: Tc = ")
 }
 
-test "the discarded sweeps in the heading add up to the longest warm-up" (
+test "the discarded sweeps in the preamble add up to the longest warm-up" (
   warmup: u8,
   method: Method,
   with_both: Bool,
 ) {
   methods: List<Method> = if with_both { [:metropolis, :wolff] } else { [method] }
-  said = heading(Experiment { ..heating(), warmup, methods })
+  said = preamble(Experiment { ..heating(), warmup, methods })
   counts = said.split_text("discards ").filter_map(rest => rest.cut(' ').0.to_int())
   expect counts.sum() == Int(warmup) + (if methods.has(:wolff) { wolff.extra_warmup } else { 0 })
 }

@@ -18,22 +18,22 @@ pub table Problem | message: Str {
   not_above_zero  | "temperatures have to be above 0"
 }
 
-pub data BadLeg { leg: Text, problem: Problem }
+pub data BadPart { part: Text, problem: Problem }
 
-// Each leg sets the temperature, the field or both. What it leaves out stays as it was.
-pub fn parse(legs: [Text]) -> List<Step> {
+// Each part sets the temperature, the field or both. What it leaves out stays as it was.
+pub fn parse(parts: [Text]) -> List<Step> {
   var steps = List<Step>()
-  for leg in legs {
-    added = parse_leg(leg, steps.last()) catch problem { fail BadLeg { leg, problem } }
+  for part in parts {
+    added = parse_part(part, steps.last()) catch problem { fail BadPart { part, problem } }
     steps.append(added)
   }
 
   steps
 }
 
-fn parse_leg(leg: Str, previous: Step?) -> List<Step> {
+fn parse_part(part: Str, previous: Step?) -> List<Step> {
   var temperatures = List<Number>(), fields = List<Number>()
-  for setting in leg.split(',') {
+  for setting in part.split(',') {
     (name, some(path)) = setting.cut('=') else fail Problem.bad_setting
     if name is not ("T" | "h") { fail Problem.bad_setting }
     edit values = if name == "T" { temperatures } else { fields }

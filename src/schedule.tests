@@ -1,6 +1,6 @@
 // Writes each step as TEMPERATURE:FIELD.
 fn visited(schedule: Str) -> Text {
-  steps = parse(schedule.words().map(leg => "{leg}"))
+  steps = parse(schedule.words().map(part => "{part}"))
   steps.map(step => "{show(step.temperature)}:{show(step.field)}").join(" ")
 }
 
@@ -17,7 +17,7 @@ test visited {
 }
 
 test "a mistake is named" {
-  (leg, problem) = each(
+  (part, problem) = each(
     ("2", Problem.bad_setting),
     ("t=2", Problem.bad_setting),
     ("T=2,", Problem.bad_setting),
@@ -40,8 +40,8 @@ test "a mistake is named" {
     ("T=-1", Problem.not_above_zero),
   )
 
-  expect visited(leg) fails BadLeg { .. }
-  _ = visited(leg) catch e { expect e == BadLeg { leg, problem } }
+  expect visited(part) fails BadPart { .. }
+  _ = visited(part) catch e { expect e == BadPart { part, problem } }
 }
 
 type Stride = Int where 1 <= it <= 300

@@ -40,16 +40,16 @@ fn origins(grid: Grid) -> List<[F64; 3]> {
 
 // Joins each arrow to the one that's a bond away along each axis, if there is one.
 pub fn lattice_of(grid: Grid, occupied: [Bool]) -> Lattice {
-  var places = List<[F64; 3]>()
+  var positions = List<[F64; 3]>()
   for site, is_occupied in occupied {
-    if is_occupied { places.push(position(grid.shape, grid.size, site)) }
+    if is_occupied { positions.push(position(grid.shape, grid.size, site)) }
   }
 
-  var joined = Lattice.new(u32(places.size))
+  var joined = Lattice.new(u32(positions.size))
   for axis, direction in directions(grid.shape) {
     for origin in origins(grid) {
-      for from, a in places {
-        if places.find_where(
+      for from, a in positions {
+        if positions.find_where(
           b => [0, 1, 2].all(i => (a[i] + direction[i]).is_near(origin[i] + b[i], 1e-9))
         ) is some(to) {
           joined.join(axis, u32(from), u32(to))

@@ -5,7 +5,7 @@ import ./statistics { Estimate }
 
 // One size's reading at one visit to a temperature, with no field. The seed says which placing of
 // the vacancies it's from.
-pub data Point { size: Int, seed: Int, temperature: Number, binder: Estimate?, samples: Int }
+pub data BinderPoint { size: Int, seed: Int, temperature: Number, binder: Estimate?, samples: Int }
 
 // The larger size is clearly more ordered at `below`, and clearly less so at `above`. The
 // temperature is none if one between those was left out.
@@ -20,14 +20,14 @@ pub data Comparison { smaller: Int, larger: Int, verdict: Verdict }
 pub data Finding { left_out: List<Number>, comparisons: List<Comparison> }
 
 // Whether any size had too few samples, in any placing, on any visit to this temperature.
-pub spec fn is_undersampled(points: [Point], temperature: Number, min_samples: Int) -> Bool {
+pub spec fn is_undersampled(points: [BinderPoint], temperature: Number, min_samples: Int) -> Bool {
   any point in points {
     point.temperature == temperature and point.samples < min_samples
   }
 }
 
 // Compares each size with the next. `sizes` has to rise.
-pub fn locate(sizes: [Int], points: [Point], min_samples: Int, placings: Int) -> Finding {
+pub fn locate(sizes: [Int], points: [BinderPoint], min_samples: Int, placings: Int) -> Finding {
   claim every temperature: Number {
     result.left_out.has(temperature) == is_undersampled(points, temperature, min_samples)
   }
@@ -78,7 +78,7 @@ fn withhold_value(comparison: Comparison, left_out: [Number]) -> Comparison {
   comparison
 }
 
-fn undersampled(points: [Point], min_samples: Int) -> Set<Number> {
+fn undersampled(points: [BinderPoint], min_samples: Int) -> Set<Number> {
   claim every temperature: Number {
     result.has(temperature) == is_undersampled(points, temperature, min_samples)
   }
@@ -95,7 +95,7 @@ fn undersampled(points: [Point], min_samples: Int) -> Set<Number> {
 // sizes give the estimate.
 pub fn Finding.best(self) -> Verdict { @comparisons.last()?.verdict else :unclear }
 
-fn compare(sizes: [Int], points: [Point], placings: Int) -> List<Comparison> {
+fn compare(sizes: [Int], points: [BinderPoint], placings: Int) -> List<Comparison> {
   claim every comparison in result {
     if comparison.verdict is :cross(crossing) { crossing.temperature is not none }
   }
@@ -138,7 +138,7 @@ spec fn contradicts(lead: Lead, below: Number) -> Bool {
   lead.temperature > below and lead.amount.value > 3.0 * lead.amount.error
 }
 
-fn leads(points: [Point], smaller: Int, larger: Int) -> List<Lead> {
+fn leads(points: [BinderPoint], smaller: Int, larger: Int) -> List<Lead> {
   var found = List<Lead>()
   for temperature, group in points.group_by(point => point.temperature) {
     if disorder(group, smaller) is some(small) and disorder(group, larger) is some(large) {
@@ -151,7 +151,7 @@ fn leads(points: [Point], smaller: Int, larger: Int) -> List<Lead> {
 
 // Returns ln(2/3 - U), with U averaged over this size's placings. It crosses where U does, but it's
 // far straighter, so a coarse schedule biases the estimate much less. A frozen magnet has none.
-fn disorder(points: [Point], size: Int) -> Estimate? {
+fn disorder(points: [BinderPoint], size: Int) -> Estimate? {
   binders = try placing_binders(points.filter(point => point.size == size))
 
   // This looks at their own errors, since rounding alone gives frozen placings a scatter.
@@ -165,7 +165,7 @@ fn disorder(points: [Point], size: Int) -> Estimate? {
 
 // Each placing's cumulant, averaged over its visits, so that a second visit never counts as another
 // placing. Returns none if any placing has none.
-fn placing_binders(points: [Point]) -> List<Estimate>? {
+fn placing_binders(points: [BinderPoint]) -> List<Estimate>? {
   var found = List<Estimate>()
   for _, visits in points.group_by(point => point.seed) {
     binders = visits.filter_map(visit => visit.binder)

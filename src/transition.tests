@@ -1,7 +1,7 @@
 // A point on made-up curves that all cross at 2.25.
-fn ideal(size: Int, temperature: Number) -> Point {
+fn ideal(size: Int, temperature: Number) -> BinderPoint {
   gap = 0.05 * (F64(size) * (F64(temperature) - 2.25) / 8.0).exp()
-  Point {
+  BinderPoint {
     size,
     seed: 1,
     temperature,
@@ -10,7 +10,7 @@ fn ideal(size: Int, temperature: Number) -> Point {
   }
 }
 
-fn curves(sizes: [Int], temperatures: [Number]) -> List<Point> {
+fn curves(sizes: [Int], temperatures: [Number]) -> List<BinderPoint> {
   sizes.flat_map(size => temperatures.map(temperature => ideal(size, temperature)))
 }
 
@@ -43,10 +43,14 @@ test "whatever an undersampled temperature measured, it has no effect" (value: i
 
   sound = curves([8, 16], [2, 2.5])
   binder = Estimate { value: F64(value) / 200.0, error: 1e-6 }
-  wild = Point { size: 16, seed: 1, temperature, binder, samples: 99 }
+  wild = BinderPoint { size: 16, seed: 1, temperature, binder, samples: 99 }
 
   // The other size and the other visit have enough samples, and are left out with it.
-  others: List<Point> = [Point { ..ideal(8, temperature), binder }, ideal(16, temperature), wild]
+  others: List<BinderPoint> = [
+    BinderPoint { ..ideal(8, temperature), binder },
+    ideal(16, temperature),
+    wild,
+  ]
   finding = locate([8, 16], sound + others, 100, placings: 1)
   expect finding.left_out == [temperature]
 
@@ -99,7 +103,8 @@ test "a crossing needs more than three errors on each side" {
 }
 
 test "the visits to a temperature are averaged" {
-  visits = [0.4, 0.6].map(value => Point { ..ideal(8, 2), binder: Estimate { value, error: 0.02 } })
+  visits =
+    [0.4, 0.6].map(value => BinderPoint { ..ideal(8, 2), binder: Estimate { value, error: 0.02 } })
   found = disorder(visits + [ideal(16, 2)], 8) else panic("no disorder")
   expect found.value.is_near((1.0 / 6.0).ln(), 1e-9)
   expect found.error.is_near(6.0 * 0.02 / F64(2).sqrt(), 1e-9)
@@ -117,35 +122,35 @@ test "several changes of sign widen the error" {
 
 test "a frozen magnet, or one with no magnetization, says nothing about order" {
   frozen = Estimate { value: 1.0 - 1.0 / 3.0, error: 0.0 }
-  expect disorder([Point { ..ideal(8, 1), binder: frozen }], 8) is none
-  expect disorder([Point { ..ideal(8, 1), binder: none }], 8) is none
+  expect disorder([BinderPoint { ..ideal(8, 1), binder: frozen }], 8) is none
+  expect disorder([BinderPoint { ..ideal(8, 1), binder: none }], 8) is none
 
   // Either sign is enough: a cumulant of 2/3, or one that never varied.
   for binder in [Estimate { value: 2.0 / 3.0, error: 0.01 }, Estimate { value: 0.5, error: 0.0 }] {
-    expect disorder([Point { ..ideal(8, 1), binder }], 8) is none
+    expect disorder([BinderPoint { ..ideal(8, 1), binder }], 8) is none
   }
 }
 
-fn visit(seed: Int, value: F64, error: F64) -> Point {
-  Point { ..ideal(8, 2), seed, binder: Estimate { value, error } }
+fn visit(seed: Int, value: F64, error: F64) -> BinderPoint {
+  BinderPoint { ..ideal(8, 2), seed, binder: Estimate { value, error } }
 }
 
 test "visits are averaged within each placing, and a second one is never another placing" {
   // The placings have 0.4 and 0.6, and so a scatter of 0.1.
-  points: List<Point> = [visit(1, 0.3, 0.01), visit(1001, 0.6, 0.01), visit(1, 0.5, 0.01)]
+  points: List<BinderPoint> = [visit(1, 0.3, 0.01), visit(1001, 0.6, 0.01), visit(1, 0.5, 0.01)]
   found = disorder(each(points, points + points), 8) else panic("no disorder")
   expect found.value.is_near((1.0 / 6.0).ln(), 1e-9)
   expect found.error.is_near(6.0 * 0.1, 1e-9)
 }
 
 test "placings that agree still have their noise" {
-  points: List<Point> = [visit(1, 0.5, 0.02), visit(1001, 0.5, 0.02)]
+  points: List<BinderPoint> = [visit(1, 0.5, 0.02), visit(1001, 0.5, 0.02)]
   found = disorder(points + points, 8) else panic("no disorder")
   expect found.error.is_near(6.0 * 0.01, 1e-9)
 }
 
 test "a placing with no cumulant on any visit leaves its size with none" {
-  lacking = Point { ..ideal(8, 2), seed: 1001, binder: none }
+  lacking = BinderPoint { ..ideal(8, 2), seed: 1001, binder: none }
   expect disorder([ideal(8, 2), lacking], 8) is none
   expect disorder([ideal(8, 2), lacking, visit(1001, 0.5, 0.01)], 8) is not none
   expect disorder([ideal(16, 2), lacking], 16) is not none
@@ -176,12 +181,12 @@ table Order    | errors_ahead: F64 {
 }
 
 // Takes the order at the temperatures 1, 2, 3 and so on, and whether each has too few samples.
-fn ordered_as(orders: [(Order, Bool)]) -> List<Point> {
-  var points = List<Point>()
+fn ordered_as(orders: [(Order, Bool)]) -> List<BinderPoint> {
+  var points = List<BinderPoint>()
   for at, (order, is_short) in orders {
     // The two sizes' errors, of 3% and 4% in 2/3 - U, make a joint one of 5%.
     gap = 0.1 * (-0.05 * order.errors_ahead).exp()
-    small = Point {
+    small = BinderPoint {
       ..ideal(8, Number(at + 1)),
       binder: Estimate { value: 2.0 / 3.0 - 0.1, error: 0.003 },
     }
@@ -189,7 +194,7 @@ fn ordered_as(orders: [(Order, Bool)]) -> List<Point> {
     binder = Estimate { value: 2.0 / 3.0 - gap, error: 0.04 * gap }
     points.extend([
       small,
-      Point { ..small, size: 16, binder, samples: if is_short { 99 } else { 100 } },
+      BinderPoint { ..small, size: 16, binder, samples: if is_short { 99 } else { 100 } },
     ])
   }
 

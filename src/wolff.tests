@@ -1,19 +1,19 @@
 import ./exact { held_at }
 import ./geometry { Grid }
-import ./samples { Sample }
+import ./fixtures { Layout }
 
 // Chance alone misplaces about 0.01 of the visits.
 test "cluster flips visit each state as often as Boltzmann says" {
-  (sample, conditions) = each(
-    (Sample { shape: :chain, size: 4, edges: :open }, held_at(1.5, 0, [1, 0, 0])),
-    (Sample { shape: :square, size: 2 }, held_at(3, 0, [1, 0.5, 0])),
-    (Sample { shape: :triangular, size: 2, edges: :open }, held_at(2, 0, [1, 0, 0.7])),
-    (Sample { shape: :cubic, size: 2, percent_vacant: 50 }, held_at(3, 0, [1, 0.2, 0.6])),
-    (Sample { shape: :square, size: 2 }, held_at(1, 0, [0, 0, 0])),  // Each cluster is one arrow.
-    (Sample { shape: :square, size: 2 }, held_at(0.01, 0, [1, 1, 0])),  // Each is all of them.
+  (layout, conditions) = each(
+    (Layout { shape: :chain, size: 4, edges: :open }, held_at(1.5, 0, [1, 0, 0])),
+    (Layout { shape: :square, size: 2 }, held_at(3, 0, [1, 0.5, 0])),
+    (Layout { shape: :triangular, size: 2, edges: :open }, held_at(2, 0, [1, 0, 0.7])),
+    (Layout { shape: :cubic, size: 2, percent_vacant: 50 }, held_at(3, 0, [1, 0.2, 0.6])),
+    (Layout { shape: :square, size: 2 }, held_at(1, 0, [0, 0, 0])),  // Each cluster is one arrow.
+    (Layout { shape: :square, size: 2 }, held_at(0.01, 0, [1, 1, 0])),  // Each is all of them.
   )
 
-  var magnet = sample.magnet(), rng = random.new(1), rule = Wolff(conditions)
+  var magnet = layout.magnet(), rng = random.new(1), rule = Wolff(conditions)
   var visits = List.filled(1 << magnet.arrow_count(), 0)
   rule.warm_up(0, edit magnet, edit rng)
   for _ in 0..40_000 {
@@ -26,7 +26,7 @@ test "cluster flips visit each state as often as Boltzmann says" {
 
 test "a sweep flips about as many arrows as there are" {
   (temperature, clusters) = each((Number(0.01), 1), (Number(1_000_000), 16))
-  var magnet = Sample { shape: :square, size: 4 }.magnet(), rng = random.new(1)
+  var magnet = Layout { shape: :square, size: 4 }.magnet(), rng = random.new(1)
   var rule = Wolff(held_at(temperature, 0, [1, 1, 0]))
   rule.warm_up(3, edit magnet, edit rng)
   expect rule.clusters_per_sweep == clusters
@@ -59,19 +59,19 @@ test "sweeps don't stay long once a quenched chain has become one domain" {
 }
 
 test "however many clusters the warm-up chose, sweeps don't go on flipping a magnet many times over" (
-  sample: Sample,
+  layout: Layout,
   too_many: u8,
 ) {
   // Each cluster is the whole magnet.
-  var magnet = Sample { ..sample, percent_vacant: 0 }.magnet(), rng = random.new(sample.seed)
+  var magnet = Layout { ..layout, percent_vacant: 0 }.magnet(), rng = random.new(layout.seed)
   var rule = Wolff { ..Wolff(held_at(0.01, 0, [1, 1, 1])), clusters_per_sweep: 9 + Int(too_many) }
   rule.sweep(edit magnet, edit rng)
   expect rule.clusters_per_sweep == 1
 }
 
 // A length that followed the clusters' sizes would bias the sample.
-test "a settled magnet's sweeps keep their length" (sample: Sample, heat: u8) {
-  var magnet = sample.magnet(), rng = random.new(sample.seed)
+test "a settled magnet's sweeps keep their length" (layout: Layout, heat: u8) {
+  var magnet = layout.magnet(), rng = random.new(layout.seed)
   var rule = Wolff(held_at(Number(0.05) * (1 + Int(heat)), 0, [1, 1, 1]))
   rule.warm_up(20, edit magnet, edit rng)
   chosen = rule.clusters_per_sweep

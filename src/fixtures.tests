@@ -7,7 +7,8 @@ import ./reading { Reading }
 import ./schedule { Number, Step }
 import ./statistics { Estimate }
 
-pub data Sample {
+// Where a small magnet's arrows are, in a form that tests can generate.
+pub data Layout {
   shape: Shape,
   size: Int where 2 <= it <= 4,
   edges: Edges = :periodic,
@@ -15,7 +16,7 @@ pub data Sample {
   seed: u8 = 0,
 }
 
-pub fn Sample.magnet(self) -> Magnet {
+pub fn Layout.magnet(self) -> Magnet {
   grid = Grid { shape: @shape, size: @size, edges: @edges }
   var rng = random.new(@seed)
   Magnet.new(grid.lattice(grid.choose_occupied(Share.units(@percent_vacant * 10_000), edit rng)))

@@ -10,8 +10,8 @@ test power_of_ten {
   [999999999999.999999, 0, 0] => 11
 }
 
-test places_for {
-  [1, 1, 0]        => Places { energy: 4, susceptibility: 2, memory: 3, crossing: 3 }
-  [0.02, 0.003, 0] => Places { energy: 6, susceptibility: 2, memory: 5, crossing: 5 }
-  [460, 460, 0]    => Places { energy: 4, susceptibility: 4, memory: 3, crossing: 3 }
+test decimals_for {
+  [1, 1, 0]        => Decimals { energy: 4, susceptibility: 2, memory: 3, crossing: 3 }
+  [0.02, 0.003, 0] => Decimals { energy: 6, susceptibility: 2, memory: 5, crossing: 5 }
+  [460, 460, 0]    => Decimals { energy: 4, susceptibility: 4, memory: 3, crossing: 3 }
 }
