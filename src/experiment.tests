@@ -1,6 +1,7 @@
 import graph
 import ./geometry { Shape }
 import ./fixtures { heating, made_up_reading, made_up_run, square }
+import ./range { Range }
 import ./transition { Comparison, Crossing }
 
 // Runs of `heating` whose curves cross at 2.25, with just enough samples.
@@ -51,7 +52,7 @@ test "a temperature that's one sample short at one size is listed, and leaves on
   (small, large) = each((99, 100), (100, 99))
   sound = sound_runs(:wolff)
   runs = sound + [stray_run(4, :wolff, step, small), stray_run(6, :wolff, step, large)]
-  crossing = Crossing { temperature: none, below: 2, above: 2.5 }
+  crossing = Crossing { temperature: none, range: Range { below: 2, above: 2.5 } }
   expect finding_of(runs, :wolff) == Finding {
     left_out: [2.2],
     comparisons: [Comparison { smaller: 4, larger: 6, verdict: :cross(crossing) }],
@@ -60,7 +61,7 @@ test "a temperature that's one sample short at one size is listed, and leaves on
   // With a lower threshold it counts.
   lenient = Experiment { ..heating(), min_samples: 99 }.transition(runs, :wolff)
   expect lenient.left_out.is_empty()
-  expect lenient.best() is :cross(closer) and closer.above == 2.2
+  expect lenient.best() is :cross(closer) and closer.range.above == 2.2
 }
 
 test "a temperature that's short in one placing is left out for all, whatever they measured" {
@@ -74,7 +75,7 @@ test "a temperature that's short in one placing is left out for all, whatever th
     }
   }
 
-  crossing = Crossing { temperature: none, below: 2, above: 2.5 }
+  crossing = Crossing { temperature: none, range: Range { below: 2, above: 2.5 } }
   expect Experiment { ..heating(), placings: 3 }.transition(runs, :wolff) == Finding {
     left_out: [2.2],
     comparisons: [Comparison { smaller: 4, larger: 6, verdict: :cross(crossing) }],

@@ -1,12 +1,11 @@
 // Reads a rough transition off one size, as the temperature at which its susceptibility peaks.
+import ./range { Located, Range }
 import ./reading { Reading }
 import ./schedule { Number }
 import ./statistics { Estimate, average }
 
-// `below` and `above` are the nearest kept temperatures at which the susceptibility is clearly
-// lower. The temperature is none if one between those was left out, since the true peak could as
-// well be there.
-pub data Peak { temperature: Number?, below: Number, above: Number }
+// Its range ends at the nearest kept temperatures at which the susceptibility is clearly lower.
+pub type Peak = Located<Number>
 
 // Takes the rows of one size and method. Returns none unless the susceptibility is clearly lower
 // somewhere on each side of its highest value.
@@ -20,7 +19,8 @@ pub fn locate(readings: [Reading], left_out: Set<Number>) -> Peak? {
 
   // A peak has a value just if no temperature inside its range was left out.
   claim if result is some(found) {
-    (found.temperature is none) == any gap in left_out { found.below < gap < found.above }
+    (found.temperature is none)
+      == any gap in left_out { found.range.below < gap < found.range.above }
   }
 
   // The rest comes from the rows with no field that weren't left out, and from no others.
@@ -39,13 +39,14 @@ pub fn locate(readings: [Reading], left_out: Set<Number>) -> Peak? {
   claim if result is some(found) {
     best is some(center)
       and (found.temperature is none or found.temperature == center)
-      and found.below < center < found.above
-      and is_kept(readings, left_out, found.below)
-      and is_kept(readings, left_out, found.above)
-      and stands_clear(counted, center, found.below)
-      and stands_clear(counted, center, found.above)
+      and found.range.below < center < found.range.above
+      and is_kept(readings, left_out, found.range.below)
+      and is_kept(readings, left_out, found.range.above)
+      and stands_clear(counted, center, found.range.below)
+      and stands_clear(counted, center, found.range.above)
       and every row in counted {
-        if found.below < row.step.temperature < found.above and row.step.temperature != center {
+        if found.range.below < row.step.temperature < found.range.above
+            and row.step.temperature != center {
           not stands_clear(counted, center, row.step.temperature)
         }
       }
@@ -69,8 +70,7 @@ pub fn locate(readings: [Reading], left_out: Set<Number>) -> Peak? {
     temperature <= below or temperature == top.temperature or temperature >= above
   }
 
-  has_gap = left_out.any(temperature => below < temperature < above)
-  Peak { temperature: if has_gap { none } else { top.temperature }, below, above }
+  Peak { temperature: top.temperature, range: Range { below, above } }.withhold_across(left_out)
 }
 
 spec fn is_kept(readings: [Reading], left_out: Set<Number>, temperature: Number) -> Bool {

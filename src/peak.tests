@@ -10,7 +10,7 @@ fn locate_in_all(readings: [Reading]) -> Peak? { locate(readings, left_out: Set(
 
 test "a peak is given with the next temperatures below and above it, in any order of the schedule" {
   expect locate_in_all(rows([(2.5, 0.9), (4, 0.3), (1.8, 0.1), (3.2, 0.7), (2.1, 0.4)]))
-    == Peak { temperature: 2.5, below: 2.1, above: 3.2 }
+    == Peak { temperature: 2.5, range: Range { below: 2.1, above: 3.2 } }
 }
 
 test "there's no peak if the susceptibility is highest at the lowest or highest temperature" {
@@ -43,7 +43,7 @@ test "a range ends at the nearest temperature that's lower by more than three jo
     (4, right, 4.0),
     (5, 0.0, 4.0),
   ])
-  expect locate_in_all(readings) == Peak { temperature: 3, below, above }
+  expect locate_in_all(readings) == Peak { temperature: 3, range: Range { below, above } }
 }
 
 test "a temperature's error is the root of its rows' squared errors, over their number" {
@@ -69,14 +69,15 @@ test "a row in a field is neither a peak, nor its neighbor, nor part of a mean" 
   step = Step { temperature: each(Number(0.5), 1, 2, 2.5), field: each(Number(-0.000001), 1) }
   stray = Reading { ..made_up_row(1, each(0.0, 9.0)), step }
   expect locate_in_all(rows([(1, 1.5), (2, 2.0), (3, 1.0)]) + [stray])
-    == Peak { temperature: 2, below: 1, above: 3 }
+    == Peak { temperature: 2, range: Range { below: 1, above: 3 } }
 }
 
 test "a left-out temperature moves nothing, and withholds the value just if it's in the range" {
   temperature = each(Number(0.5), 1.5, 2.5, 3.5)
   value: Number? = if 1 < temperature < 3 { none } else { 2 }
   readings = rows([(1, 1.0), (2, 2.0), (3, 1.0), (temperature, each(0.0, 9.0))])
-  expect locate(readings, Set.of([temperature])) == Peak { temperature: value, below: 1, above: 3 }
+  expect locate(readings, Set.of([temperature]))
+    == Peak { temperature: value, range: Range { below: 1, above: 3 } }
 }
 
 test "there's no peak if all the temperatures on one side of it were left out" {
@@ -115,6 +116,6 @@ test "whatever the noise, and whatever is left out, a range holds the true peak"
   }
 
   if locate(readings, left_out) is some(found) {
-    expect found.below < Number(hill.top) < found.above
+    expect found.range.below < Number(hill.top) < found.range.above
   }
 }

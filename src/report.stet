@@ -6,6 +6,7 @@ import ./peak
 import ./picture { Site }
 import ./decimals { Decimals, decimals_for }
 import ./placings
+import ./range { Range }
 import ./reading { Reading }
 import ./schedule { Number, show }
 import ./statistics { Estimate }
@@ -229,7 +230,7 @@ fn rough_transition(experiment: Experiment, run: Run, left_out: [Number]) -> Tex
   found = peak.locate(run.readings, Set.of(left_out))
     else return "{subject} has no clear peak\n" + listed + no_estimate(experiment)
 
-  range = ends(found.below, found.above)
+  range = ends(found.range)
   var said = ""
   if found.temperature is some(temperature) {
     said += "{subject} peaks at T = {show(temperature)}, between T = {range}\n" + listed
@@ -274,7 +275,7 @@ const no_closer_estimate =
   "Temperatures in that range were left out, so there's no closer estimate. Try more sweeps.\n"
 
 fn range_conclusion(experiment: Experiment, crossing: Crossing) -> Text {
-  "Range: Tc is between {ends(crossing.below, crossing.above)}, from the two largest sizes.\n"
+  "Range: Tc is between {ends(crossing.range)}, from the two largest sizes.\n"
     + no_closer_estimate
     + vacancy_warning(experiment, effect: "move that range")
 }
@@ -299,10 +300,10 @@ fn crossing_line(experiment: Experiment, comparison: Comparison) -> Text {
     :cross(crossing) => {
       place = crossing.temperature.map(estimate => "at {crossing_value(experiment, estimate)},")
         else "somewhere"
-      "{subject} cross {place} between T = {ends(crossing.below, crossing.above)}"
+      "{subject} cross {place} between T = {ends(crossing.range)}"
     }
     :cross_back(reversal) => {
-      range = ends(reversal.below, reversal.above)
+      range = ends(reversal.range)
       "{subject} cross between T = {range}, but cross back by T = {show(reversal.back_by)}"
     }
   }
@@ -318,7 +319,7 @@ fn crossing_value(experiment: Experiment, estimate: Estimate) -> Text {
   with_error(estimate, decimals)
 }
 
-fn ends(below: Number, above: Number) -> Text { "{show(below)} and {show(above)}" }
+fn ends(range: Range) -> Text { "{show(range.below)} and {show(range.above)}" }
 
 fn columns(header: [Str], rows: [List<Text>]) -> Text {
   var lines: List<List<Text>> = [header.map(title => "{title}")]

@@ -20,7 +20,11 @@ test "a crossing takes further decimals just until its error shows" {
 }
 
 test "an estimate says when it's less sure than its error" {
-  crossing = Crossing { temperature: Estimate { value: 2.4, error: 0.03 }, below: 2.1, above: 2.6 }
+  crossing = Crossing {
+    temperature: Estimate { value: 2.4, error: 0.03 },
+    range: Range { below: 2.1, above: 2.6 },
+  }
+
   sure = Finding {
     left_out: [2, 3],
     comparisons: [Comparison { smaller: 8, larger: 16, verdict: :cross(crossing) }],
@@ -42,13 +46,13 @@ test "with several placings, only an estimate or a range from fewer than five ha
     ""
   }
 
-  range = Crossing { temperature: none, below: 2.1, above: 2.6 }
-  expect conclusion(experiment, finding_with(:cross(range)))
+  withheld = Crossing { temperature: none, range: Range { below: 2.1, above: 2.6 } }
+  expect conclusion(experiment, finding_with(:cross(withheld)))
     == "Range: Tc is between 2.1 and 2.6, from the two largest sizes.\n"
       + "Temperatures in that range were left out, so there's no closer estimate. Try more sweeps.\n"
       + warning
 
-  valued = Crossing { ..range, temperature: Estimate { value: 2.4, error: 0.03 } }
+  valued = Crossing { ..withheld, temperature: Estimate { value: 2.4, error: 0.03 } }
   expect conclusion(experiment, finding_with(:cross(valued)))
     == "Estimate: Tc = 2.400±0.030, from the two largest sizes.\n"
       + "The error covers noise and where the vacancies fell, but not the bias from small sizes or wide strides.\n"

@@ -1,5 +1,6 @@
 // Locates the transition by comparing sizes. Below it a larger lattice has the higher Binder
 // cumulant, and above it the lower, so their curves cross there.
+import ./range { Located, Range }
 import ./schedule { Number }
 import ./statistics { Estimate }
 
@@ -7,13 +8,13 @@ import ./statistics { Estimate }
 // the vacancies it's from.
 pub data BinderPoint { size: Int, seed: Int, temperature: Number, binder: Estimate?, samples: Int }
 
-// The larger size is clearly more ordered at `below`, and clearly less so at `above`. The
-// temperature is none if one between those was left out.
-pub data Crossing { temperature: Estimate?, below: Number, above: Number }
+// The larger size is clearly more ordered where the range begins, and clearly less so where it
+// ends.
+pub type Crossing = Located<Estimate>
 
-// Curves that cross between `below` and `above`, though the larger size is clearly more ordered
-// again at a hotter temperature. `back_by` is the lowest such.
-pub data Reversal { below: Number, above: Number, back_by: Number }
+// Curves that cross in this range, though the larger size is clearly more ordered again at a hotter
+// temperature. `back_by` is the lowest such.
+pub data Reversal { range: Range, back_by: Number }
 
 pub type Verdict = unclear | cross(Crossing) | cross_back(Reversal)
 pub data Comparison { smaller: Int, larger: Int, verdict: Verdict }
@@ -36,7 +37,8 @@ pub fn locate(sizes: [Int], points: [BinderPoint], min_samples: Int, placings: I
   claim every comparison in result.comparisons {
     if comparison.verdict is :cross(crossing) {
       (crossing.temperature is none) == any point in points {
-        point.samples < min_samples and crossing.below < point.temperature < crossing.above
+        point.samples < min_samples
+          and crossing.range.below < point.temperature < crossing.range.above
       }
     }
   }
@@ -55,9 +57,9 @@ pub fn locate(sizes: [Int], points: [BinderPoint], min_samples: Int, placings: I
 
   left_out = undersampled(points, min_samples)
   kept = points.filter(point => not left_out.has(point.temperature))
-  listed = left_out.keys()
-  comparisons = compare(sizes, kept, placings).map(comparison => withhold_value(comparison, listed))
-  Finding { left_out: listed, comparisons }
+  comparisons =
+    compare(sizes, kept, placings).map(comparison => withhold_value(comparison, left_out))
+  Finding { left_out: left_out.keys(), comparisons }
 }
 
 spec fn lacks_only_value(comparison: Comparison, whole: Comparison) -> Bool {
@@ -67,15 +69,9 @@ spec fn lacks_only_value(comparison: Comparison, whole: Comparison) -> Bool {
   })
 }
 
-// The curves bend most near the transition, which is also where samples run short. A straight line
-// across that gap can miss by many errors, so only the range is kept.
-fn withhold_value(comparison: Comparison, left_out: [Number]) -> Comparison {
-  if comparison.verdict is :cross(crossing)
-      and left_out.any(temperature => crossing.below < temperature < crossing.above) {
-    return Comparison { ..comparison, verdict: :cross(Crossing { ..crossing, temperature: none }) }
-  }
-
-  comparison
+fn withhold_value(comparison: Comparison, left_out: Set<Number>) -> Comparison {
+  :cross(crossing) = comparison.verdict else return comparison
+  Comparison { ..comparison, verdict: :cross(crossing.withhold_across(left_out)) }
 }
 
 fn undersampled(points: [BinderPoint], min_samples: Int) -> Set<Number> {
@@ -112,7 +108,7 @@ fn compare(sizes: [Int], points: [BinderPoint], placings: Int) -> List<Compariso
   claim every comparison in result {
     if comparison.verdict is :cross(crossing) {
       every lead in leads(points, comparison.smaller, comparison.larger) {
-        not contradicts(lead, crossing.below)
+        not contradicts(lead, crossing.range.below)
       }
     }
   }
@@ -185,22 +181,23 @@ fn judge(leads: [Lead], placings: Int) -> Verdict {
     :unclear => found is none
     :cross(crossing) => found is some(same)
       and identical(crossing, same)
-      and every lead in leads { not contradicts(lead, crossing.below) }
+      and every lead in leads { not contradicts(lead, crossing.range.below) }
     :cross_back(reversal) => found is some(crossing)
-      and (reversal.below, reversal.above) == (crossing.below, crossing.above)
+      and reversal.range == crossing.range
       and (any lead in leads {
-        lead.temperature == reversal.back_by and contradicts(lead, reversal.below)
+        lead.temperature == reversal.back_by and contradicts(lead, reversal.range.below)
       })
       and every lead in leads {
-        if contradicts(lead, reversal.below) { lead.temperature >= reversal.back_by }
+        if contradicts(lead, reversal.range.below) { lead.temperature >= reversal.back_by }
       }
   }
 
   crossing = find_crossing(leads, placings) else return :unclear
-  ordered_again =
-    leads.filter(lead => lead.temperature > crossing.below and lead.amount.is_clearly_positive())
+  ordered_again = leads.filter(
+    lead => lead.temperature > crossing.range.below and lead.amount.is_clearly_positive()
+  )
   back_by = ordered_again.map(lead => lead.temperature).min() else return :cross(crossing)
-  :cross_back(Reversal { below: crossing.below, above: crossing.above, back_by })
+  :cross_back(Reversal { range: crossing.range, back_by })
 }
 
 // Far from the transition the curves touch, and noise makes them cross. So a crossing only counts
@@ -245,5 +242,5 @@ fn interpolate(leads: [Lead], placings: Int) -> Crossing {
     error: max(low.error, high.error).hypot((high.value - low.value) / 2.0),
   }
 
-  Crossing { temperature, below: first.temperature, above: last.temperature }
+  Crossing { temperature, range: Range { below: first.temperature, above: last.temperature } }
 }

@@ -30,7 +30,7 @@ test "the curves' crossing is found, in any order and with repeated visits" {
 
   crossing = crossing_of(finding)
   expect estimate_of(crossing).value.is_near(2.25, 1e-9)
-  expect (crossing.below, crossing.above) == (2.2, 2.4)
+  expect crossing.range == Range { below: 2.2, above: 2.4 }
 
   // The lead falls by 2 for each degree. Its error is 0.01 √2 at 2.2, and 0.01 at 2.4.
   expect estimate_of(crossing).error
@@ -58,8 +58,7 @@ test "whatever an undersampled temperature measured, it has no effect" (value: i
   estimate = estimate_of(crossing_of(locate([8, 16], sound, 100, placings: 1)))
   crossing = Crossing {
     temperature: if temperature < 2.5 { none } else { estimate },
-    below: 2,
-    above: 2.5,
+    range: Range { below: 2, above: 2.5 },
   }
 
   expect finding.comparisons == [Comparison { smaller: 8, larger: 16, verdict: :cross(crossing) }]
@@ -206,7 +205,7 @@ test "the larger size is never clearly more ordered at a kept temperature above 
 ) {
   if locate([8, 16], ordered_as(orders), 100, placings: 1).best() is :cross(crossing) {
     for at, order in orders {
-      if order == (:clearly_more, false) { expect Number(at + 1) <= crossing.below }
+      if order == (:clearly_more, false) { expect Number(at + 1) <= crossing.range.below }
     }
   }
 }
@@ -228,5 +227,5 @@ test "curves cross back at the lowest kept temperature that's clearly ordered ag
     == :cross(crossing_of(locate([8, 16], ordered_as(crossed), 100, placings: 1)))
   expect locate([8, 16], ordered_as(crossed + doubtful + ordered).reversed(), 100, placings: 1)
       .best()
-    == :cross_back(Reversal { below: 1, above: 3, back_by: 6 })
+    == :cross_back(Reversal { range: Range { below: 1, above: 3 }, back_by: 6 })
 }
