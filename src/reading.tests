@@ -1,7 +1,7 @@
 import random
 import ./exact { held_at }
-import ./metropolis { Metropolis }
 import ./fixtures { Layout }
+import ./metropolis { Metropolis }
 
 fn measure(layout: Layout, conditions: Conditions, sweeps: Int, seed: Int) -> Reading {
   var magnet = layout.magnet(), rng = random.new(seed)

@@ -1,16 +1,17 @@
 // The results as text for a person to read.
 import unicode
-import ./experiment { Experiment, Method, NoTransition, Run, seed_stride }
+import ./crossings { Comparison, Crossing, Finding }
+import ./decimals { Decimals, decimals_for }
+import ./experiment { Experiment, Method, Run, seed_stride }
 import ./hysteresis { Branch }
 import ./peak
 import ./picture { Site }
-import ./decimals { Decimals, decimals_for }
 import ./placings
 import ./range { Range }
 import ./reading { Reading }
 import ./schedule { Number, show }
 import ./statistics { Estimate }
-import ./transition { Comparison, Crossing, Finding }
+import ./transition { NoTransition }
 import ./wolff
 
 pub fn text(experiment: Experiment, runs: [Run], with_pictures: Bool) -> Text {
@@ -197,7 +198,7 @@ fn methods_row(singles: [Reading], clusters: [Reading], min_samples: Int) -> Lis
 
 fn transition_section(experiment: Experiment, runs: [Run], method: Method) -> Text {
   title = "Transition, {method.title}\n"
-  finding = experiment.transition(runs, method) catch reason {
+  finding = transition.find(experiment, runs, method) catch reason {
     return title + "No estimate: {explanation(reason)}.\n"
   }
 

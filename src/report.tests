@@ -1,7 +1,7 @@
-import ./geometry { Grid }
+import ./crossings { Verdict }
 import ./fixtures { heating, made_up_reading, made_up_row, made_up_run, square }
+import ./geometry { Grid }
 import ./schedule { Step }
-import ./transition { Verdict }
 
 test fixed {
   -0.0004, 3 => "0.000"

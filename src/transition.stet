@@ -1,246 +1,127 @@
-// Locates the transition by comparing sizes. Below it a larger lattice has the higher Binder
-// cumulant, and above it the lower, so their curves cross there.
-import ./range { Located, Range }
+// Decides what an experiment's runs say about the temperature at which order disappears.
+part proofs/transition
+
+import ./crossings { BinderPoint, Finding }
+import ./experiment { Experiment, Method, Run }
+import ./geometry
 import ./schedule { Number }
-import ./statistics { Estimate }
 
-// One size's reading at one visit to a temperature, with no field. The seed says which placing of
-// the vacancies it's from.
-pub data BinderPoint { size: Int, seed: Int, temperature: Number, binder: Estimate?, samples: Int }
+// Why a crossing of the sizes' curves wouldn't be a transition.
+pub type NoTransition = negative_coupling | falls_apart
 
-// The larger size is clearly more ordered where the range begins, and clearly less so where it
-// ends.
-pub type Crossing = Located<Estimate>
+// A field smooths the transition away, so the steps that have one are passed over.
+pub fn find(experiment: Experiment, runs: [Run], method: Method) -> Finding {
+  claim fails == (experiment.couplings.any(coupling => coupling < 0) or falls_apart(experiment))
 
-// Curves that cross in this range, though the larger size is clearly more ordered again at a hotter
-// temperature. `back_by` is the lowest such.
-pub data Reversal { range: Range, back_by: Number }
-
-pub type Verdict = unclear | cross(Crossing) | cross_back(Reversal)
-pub data Comparison { smaller: Int, larger: Int, verdict: Verdict }
-pub data Finding { left_out: List<Number>, comparisons: List<Comparison> }
-
-// Whether any size had too few samples, in any placing, on any visit to this temperature.
-pub spec fn is_undersampled(points: [BinderPoint], temperature: Number, min_samples: Int) -> Bool {
-  any point in points {
-    point.temperature == temperature and point.samples < min_samples
-  }
-}
-
-// Compares each size with the next. `sizes` has to rise.
-pub fn locate(sizes: [Int], points: [BinderPoint], min_samples: Int, placings: Int) -> Finding {
-  claim every temperature: Number {
-    result.left_out.has(temperature) == is_undersampled(points, temperature, min_samples)
+  // A chain is never given a transition, and a whole lattice of any other shape is never denied
+  // one.
+  claim if experiment.grids[0].shape is :chain {
+    fails
+  } else if experiment.vacancies == 0
+      and (every axis in 0..3 {
+        if axis < experiment.grids[0].shape.axes {
+          experiment.couplings[axis] > 0
+        } else {
+          experiment.couplings[axis] == 0
+        }
+      }) {
+    succeeds
   }
 
-  // A crossing has a value just if no temperature inside its range had too few samples.
-  claim every comparison in result.comparisons {
-    if comparison.verdict is :cross(crossing) {
-      (crossing.temperature is none) == any point in points {
-        point.samples < min_samples
-          and crossing.range.below < point.temperature < crossing.range.above
-      }
+  claim if succeeds {
+    every temperature: Number {
+      result.left_out.has(temperature)
+        == falls_short(runs, method, temperature, experiment.min_samples)
     }
   }
 
-  // Apart from a missing value, each comparison is just what it would be if those temperatures had
-  // never been measured.
-  spec unaffected = compare(
-    sizes,
-    points.filter(point => not is_undersampled(points, point.temperature, min_samples)),
-    placings,
-  )
-  claim result.comparisons.size == unaffected.size
-  claim every at, comparison in result.comparisons {
-    identical(comparison, unaffected[at]) or lacks_only_value(comparison, unaffected[at])
-  }
-
-  left_out = undersampled(points, min_samples)
-  kept = points.filter(point => not left_out.has(point.temperature))
-  comparisons =
-    compare(sizes, kept, placings).map(comparison => withhold_value(comparison, left_out))
-  Finding { left_out: left_out.keys(), comparisons }
-}
-
-spec fn lacks_only_value(comparison: Comparison, whole: Comparison) -> Bool {
-  whole.verdict is :cross(crossing) and identical(comparison, Comparison {
-    ..whole,
-    verdict: :cross(Crossing { ..crossing, temperature: none }),
-  })
-}
-
-fn withhold_value(comparison: Comparison, left_out: Set<Number>) -> Comparison {
-  :cross(crossing) = comparison.verdict else return comparison
-  Comparison { ..comparison, verdict: :cross(crossing.withhold_across(left_out)) }
-}
-
-fn undersampled(points: [BinderPoint], min_samples: Int) -> Set<Number> {
-  claim every temperature: Number {
-    result.has(temperature) == is_undersampled(points, temperature, min_samples)
-  }
-
-  var temperatures = Set<Number>()
-  for point in points {
-    if point.samples < min_samples { temperatures.add(point.temperature) }
-  }
-
-  temperatures
-}
-
-// Small lattices shift a crossing, and can show one that larger ones don't. So only the two largest
-// sizes give the estimate.
-pub fn Finding.best(self) -> Verdict { @comparisons.last()?.verdict else :unclear }
-
-fn compare(sizes: [Int], points: [BinderPoint], placings: Int) -> List<Comparison> {
-  claim every comparison in result {
-    if comparison.verdict is :cross(crossing) { crossing.temperature is not none }
-  }
-
-  // Each pair is judged by its own leads.
-  claim every comparison in result {
+  // The claims of `points` and `locate` say which readings the crossings then come from.
+  claim if succeeds {
     identical(
-      comparison.verdict,
-      judge(leads(points, comparison.smaller, comparison.larger), placings),
+      result,
+      crossings.locate(
+        experiment.grids.map(grid => grid.size),
+        points(runs, method),
+        experiment.min_samples,
+        experiment.placings,
+      ),
     )
   }
 
-  // No hotter temperature clearly contradicts a crossing.
-  claim every comparison in result {
-    if comparison.verdict is :cross(crossing) {
-      every lead in leads(points, comparison.smaller, comparison.larger) {
-        not contradicts(lead, crossing.range.below)
-      }
+  if experiment.couplings.any(coupling => coupling < 0) { fail NoTransition.negative_coupling }
+  if falls_apart(experiment) { fail NoTransition.falls_apart }
+
+  gathered = points(runs, method)
+  prove every temperature: Number {
+    crossings.is_undersampled(gathered, temperature, experiment.min_samples)
+      == falls_short(runs, method, temperature, experiment.min_samples)
+  } by {
+    points_fall_short(runs, method, temperature, experiment.min_samples)
+  }
+
+  crossings.locate(
+    experiment.grids.map(grid => grid.size),
+    gathered,
+    experiment.min_samples,
+    experiment.placings,
+  )
+}
+
+// Islands and lines have no order at any temperature. Their curves can still cross, because each
+// size has its own vacancies.
+fn falls_apart(experiment: Experiment) -> Bool {
+  shape = experiment.grids[0].shape
+  bonded_axes = experiment.couplings[..shape.axes].count(coupling => coupling != 0)
+  experiment.vacancies >= geometry.vacancy_limit(shape, bonded_axes)
+}
+
+// Whether this method had too few samples at this temperature, at any size, placing or visit with
+// no field.
+pub spec fn falls_short(
+  runs: [Run],
+  method: Method,
+  temperature: Number,
+  min_samples: Int,
+) -> Bool {
+  any run in runs {
+    run.method == method and any reading in run.readings {
+      reading.step.temperature == temperature
+        and reading.step.field == 0
+        and reading.independent_samples < min_samples
     }
   }
-
-  var comparisons = List<Comparison>()
-  for at in 1..sizes.size {
-    (smaller, larger) = (sizes[at - 1], sizes[at])
-    comparisons.push(Comparison {
-      smaller,
-      larger,
-      verdict: judge(leads(points, smaller, larger), placings),
-    })
-  }
-
-  comparisons
 }
 
-// How much more ordered the larger size is than the smaller.
-data Lead { temperature: Number, amount: Estimate }
+fn points(runs: [Run], method: Method) -> List<BinderPoint> {
+  // Each of this method's readings with no field is there once, and nothing else is.
+  claim identical(result, runs.flat_map(run => expected_points(run, method)))
 
-// Whether the larger size is more ordered by three errors, above where a crossing's range begins.
-spec fn contradicts(lead: Lead, below: Number) -> Bool {
-  lead.temperature > below and lead.amount.value > 3.0 * lead.amount.error
-}
+  var found = List<BinderPoint>()
+  for at, run in runs {
+    invariant identical(found, runs[..at].flat_map(run => expected_points(run, method)))
 
-fn leads(points: [BinderPoint], smaller: Int, larger: Int) -> List<Lead> {
-  var found = List<Lead>()
-  for temperature, group in points.group_by(point => point.temperature) {
-    if disorder(group, smaller) is some(small) and disorder(group, larger) is some(large) {
-      found.push(Lead { temperature, amount: small.minus(large) })
+    for reading in run.readings {
+      if run.method != method or reading.step.field != 0 { continue }
+      found.push(BinderPoint {
+        size: run.grid.size,
+        seed: run.seed,
+        temperature: reading.step.temperature,
+        binder: reading.binder,
+        samples: reading.independent_samples,
+      })
     }
-  }
-
-  found.sorted_by(lead => lead.temperature)
-}
-
-// Returns ln(2/3 - U), with U averaged over this size's placings. It crosses where U does, but it's
-// far straighter, so a coarse schedule biases the estimate much less. A frozen magnet has none.
-fn disorder(points: [BinderPoint], size: Int) -> Estimate? {
-  binders = try placing_binders(points.filter(point => point.size == size))
-
-  // This looks at their own errors, since rounding alone gives frozen placings a scatter.
-  if binders.all(binder => binder.error == 0.0) { return none }
-
-  binder = statistics.average_with_scatter(binders)
-  gap = 2.0 / 3.0 - binder.value
-  if gap <= 0.0 { return none }
-  Estimate { value: gap.ln(), error: binder.error / gap }
-}
-
-// Each placing's cumulant, averaged over its visits, so that a second visit never counts as another
-// placing. Returns none if any placing has none.
-fn placing_binders(points: [BinderPoint]) -> List<Estimate>? {
-  var found = List<Estimate>()
-  for _, visits in points.group_by(point => point.seed) {
-    binders = visits.filter_map(visit => visit.binder)
-    if binders.is_empty() { return none }
-    found.push(statistics.average(binders))
   }
 
   found
 }
 
-// A magnet that has lost its order doesn't regain it as it gets hotter. If it seems to, the
-// crossing may have come from noise or a stuck domain.
-fn judge(leads: [Lead], placings: Int) -> Verdict {
-  // A crossing stands just if no hotter lead contradicts it, and otherwise the lowest is named.
-  spec found = find_crossing(leads, placings)
-  claim match result {
-    :unclear => found is none
-    :cross(crossing) => found is some(same)
-      and identical(crossing, same)
-      and every lead in leads { not contradicts(lead, crossing.range.below) }
-    :cross_back(reversal) => found is some(crossing)
-      and reversal.range == crossing.range
-      and (any lead in leads {
-        lead.temperature == reversal.back_by and contradicts(lead, reversal.range.below)
-      })
-      and every lead in leads {
-        if contradicts(lead, reversal.range.below) { lead.temperature >= reversal.back_by }
-      }
-  }
-
-  crossing = find_crossing(leads, placings) else return :unclear
-  ordered_again = leads.filter(
-    lead => lead.temperature > crossing.range.below and lead.amount.is_clearly_positive()
-  )
-  back_by = ordered_again.map(lead => lead.temperature).min() else return :cross(crossing)
-  :cross_back(Reversal { range: crossing.range, back_by })
-}
-
-// Far from the transition the curves touch, and noise makes them cross. So a crossing only counts
-// between leads that are clear of zero.
-fn find_crossing(leads: [Lead], placings: Int) -> Crossing? {
-  var last_ordered: Int? = none
-  for at, lead in leads {
-    if lead.amount.is_clearly_positive() { last_ordered = at }
-    if lead.amount.is_clearly_negative() and last_ordered is some(start) {
-      return interpolate(leads[start..at + 1], placings)
-    }
-  }
-
-  none
-}
-
-// The first lead is positive and the last negative. Noise may change the sign several times between
-// them, and then the estimate is midway, with an error that reaches the outer changes.
-fn interpolate(leads: [Lead], placings: Int) -> Crossing {
-  (first, last) = (leads[0], leads[leads.size - 1])
-  slope = (first.amount.value - last.amount.value) / F64(last.temperature - first.temperature)
-
-  var zeros = List<Estimate>()
-  for at in 1..leads.size {
-    (a, b) = (leads[at - 1], leads[at])
-    if (a.amount.value > 0.0) == (b.amount.value > 0.0) { continue }
-    share = a.amount.value / (a.amount.value - b.amount.value)
-
-    // Where the vacancies fell moves both temperatures' leads the same way, so errors that cover
-    // that add up.
-    (from_a, from_b) = ((1.0 - share) * a.amount.error, share * b.amount.error)
-    joint_error = if placings > 1 { from_a + from_b } else { from_a.hypot(from_b) }
-    zeros.push(Estimate {
-      value: F64(a.temperature) + share * F64(b.temperature - a.temperature),
-      error: joint_error / slope,
-    })
-  }
-
-  (low, high) = (zeros[0], zeros[zeros.size - 1])
-  temperature = Estimate {
-    value: (low.value + high.value) / 2.0,
-    error: max(low.error, high.error).hypot((high.value - low.value) / 2.0),
-  }
-
-  Crossing { temperature, range: Range { below: first.temperature, above: last.temperature } }
+spec fn expected_points(run: Run, method: Method) -> [BinderPoint] {
+  if run.method != method { return [] }
+  run.readings.filter(reading => reading.step.field == 0).map(reading => BinderPoint {
+    size: run.grid.size,
+    seed: run.seed,
+    temperature: reading.step.temperature,
+    binder: reading.binder,
+    samples: reading.independent_samples,
+  })
 }

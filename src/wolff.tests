@@ -1,6 +1,6 @@
 import ./exact { held_at }
-import ./geometry { Grid }
 import ./fixtures { Layout }
+import ./geometry { Grid }
 
 // Chance alone misplaces about 0.01 of the visits.
 test "cluster flips visit each state as often as Boltzmann says" {

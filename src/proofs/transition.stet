@@ -1,9 +1,9 @@
-part of experiment
+part of transition
 
 // A temperature is undersampled among the points just if it is among the readings that they came
 // from.
 proof fn points_fall_short(runs: [Run], method: Method, temperature: Number, min_samples: Int) {
-  claim transition.is_undersampled(
+  claim crossings.is_undersampled(
     runs.flat_map(run => expected_points(run, method)),
     temperature,
     min_samples,
@@ -16,7 +16,7 @@ proof fn points_fall_short(runs: [Run], method: Method, temperature: Number, min
 }
 
 proof fn run_falls_short(run: Run, method: Method, temperature: Number, min_samples: Int) {
-  claim transition.is_undersampled(expected_points(run, method), temperature, min_samples)
+  claim crossings.is_undersampled(expected_points(run, method), temperature, min_samples)
     == (run.method == method and any reading in run.readings {
       reading.step.temperature == temperature
         and reading.step.field == 0
