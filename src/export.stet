@@ -1,5 +1,5 @@
 // Every reading as CSV, for plotting. No cell ever needs quotes.
-import ./experiment { Run }
+import ./placings { Average }
 import ./schedule { show }
 import ./statistics { Estimate }
 
@@ -8,12 +8,12 @@ const header =
     + "heat_capacity,heat_capacity_error,susceptibility,susceptibility_error,binder,binder_error,"
     + "domains,largest_domain,tau,samples"
 
-pub fn csv(runs: [Run]) -> Text {
+pub fn csv(averages: [Average]) -> Text {
   var text = "{header}\n"
-  for run in runs {
-    for reading in run.readings {
+  for average in averages {
+    for reading in average.readings {
       cells: List<Text> = [
-        "{run.grid.size},{run.method.name},{run.arrow_count}",
+        "{average.grid.size},{average.method.name},{average.arrow_count()}",
         show(reading.step.temperature),
         show(reading.step.field),
         two_cells(reading.magnetization),

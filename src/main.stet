@@ -17,10 +17,11 @@ fn main() -> u8 {
   chosen = cli.read<Options>("magnet") catch e { return cli.report(e) }
   experiment = chosen.experiment() catch e { return complain(2, e.message) }
   runs = experiment.run() catch reason { return complain(2, report.refusal(reason)) }
+  averages = placings.averages(runs)
   output = if chosen.csv {
-    export.csv(placings.averages(runs, experiment.placings))
+    export.csv(averages)
   } else {
-    report.text(experiment, runs, with_pictures: chosen.picture)
+    report.text(experiment, averages, with_pictures: chosen.picture)
   }
 
   io.with_stdout(print => print(output)) catch e {

@@ -1,33 +1,97 @@
 // Averages each size and method's readings over the placings of the vacancies.
-import ./experiment { Run }
+import ./experiment { Method, Run }
+import ./geometry { Grid }
 import ./reading { Reading }
-import ./statistics { average_with_scatter, is_average_of, mean }
+import ./statistics { Estimate, average_with_scatter, is_average_of, mean }
 
-// Takes what `Experiment.run` returned, and gives one run for each size and method. Each has the
-// averaged readings, and is otherwise its first placing's.
-pub fn averages(runs: [Run], placings: Int) -> List<Run> {
-  require placings >= 1, runs.size % placings == 0
-
-  // Every placing's reading goes into one average, once.
-  claim result.size * placings == runs.size
-  claim every group, run in result {
-    identical(run, average_run(runs[group * placings..(group + 1) * placings]))
-  }
-
-  runs.chunks(placings).map(alike => average_run(alike))
+// What one size and method measured, over all the placings.
+pub data Average {
+  grid: Grid,
+  method: Method,
+  readings: List<Reading>,                  // each step's, averaged
+  runs: List<Run> where not it.is_empty(),  // each placing's own
 }
 
-fn average_run(runs: [Run]) -> Run {
-  claim result.grid == runs[0].grid and result.method == runs[0].method
-  claim result.readings.size == runs[0].readings.size
-  claim every at, reading in result.readings { identical(reading, average(readings_at(runs, at))) }
+// Gives an average for each size and method, in the order of their first runs.
+pub fn averages(take runs: List<Run>) -> List<Average> {
+  // Every placing goes into one average, once, along with the others of its size and method.
+  claim result.map(average => (average.grid, average.method)) == first_seen(old runs)
+  claim every average in result {
+    identical(average.runs, runs_of(old runs, average.grid, average.method))
+  }
 
-  readings = List.filled_by(runs[0].readings.size, at => average(readings_at(runs, at)))
-  Run { ..runs[0], readings }
+  claim every average in result { identical(average, average_runs(average.runs)) }
+
+  var found = List<Average>()
+  for _, alike in take grouped(runs) { found.push(average_runs(alike)) }
+  found
+}
+
+// Each size and method once, in the order of their first runs.
+spec fn first_seen(runs: [Run]) -> [(Grid, Method)] {
+  last = runs.last() else return []
+  earlier = first_seen(runs[..runs.size - 1])
+  if earlier.has((last.grid, last.method)) { earlier } else { earlier + [(last.grid, last.method)] }
+}
+
+spec fn runs_of(runs: [Run], grid: Grid, method: Method) -> [Run] {
+  runs.filter(run => run.grid == grid and run.method == method)
+}
+
+// `group_by` would copy the runs, which can take up most of the memory.
+fn grouped(take runs: List<Run>) -> Map<(Grid, Method), List<Run>> {
+  claim result.keys() == first_seen(old runs)
+  claim every key: (Grid, Method) {
+    if result.get(key) is some(alike) {
+      not alike.is_empty() and identical(alike, runs_of(old runs, key.0, key.1))
+    } else {
+      runs_of(old runs, key.0, key.1).is_empty()
+    }
+  }
+
+  var groups = Map<(Grid, Method), List<Run>>()
+  for at, run in take runs {
+    invariant groups.keys() == first_seen((old runs)[..at])
+    invariant every key: (Grid, Method) {
+      if groups.get(key) is some(alike) {
+        not alike.is_empty() and identical(alike, runs_of((old runs)[..at], key.0, key.1))
+      } else {
+        runs_of((old runs)[..at], key.0, key.1).is_empty()
+      }
+    }
+
+    groups.get_or_insert((run.grid, run.method), []).push(run)
+  }
+
+  groups
+}
+
+fn average_runs(take runs: List<Run>) -> Average {
+  claim identical(result.runs, old runs)
+  claim result.grid == result.runs[0].grid and result.method == result.runs[0].method
+  claim result.readings.size == result.runs[0].readings.size
+  claim every at, reading in result.readings {
+    identical(reading, average_reading(readings_at(result.runs, at)))
+  }
+
+  readings = List.filled_by(runs[0].readings.size, at => average_reading(readings_at(runs, at)))
+  Average { grid: runs[0].grid, method: runs[0].method, readings, runs }
+}
+
+pub fn find(averages: [Average], grid: Grid, method: Method) -> read Average? {
+  averages.first_where(average => average.method == method and average.grid == grid)
+}
+
+// Every placing has the same number of vacancies.
+pub fn Average.arrow_count(self) -> Size { @runs[0].arrow_count }
+
+// The |m| of one step, with an error that leaves out the scatter between the placings.
+pub fn Average.order_without_scatter(self, at: Int) -> Estimate {
+  statistics.average(@runs.map(run => run.readings[at].absolute_magnetization))
 }
 
 // Each run's reading at one step of the schedule.
-pub fn readings_at(runs: [Run], at: Int) -> List<Reading> {
+fn readings_at(runs: [Run], at: Int) -> List<Reading> {
   claim result.size == runs.size
   claim every placing, run in runs { identical(result[placing], run.readings[at]) }
 
@@ -35,7 +99,7 @@ pub fn readings_at(runs: [Run], at: Int) -> List<Reading> {
 }
 
 // Takes each placing's reading at the same step.
-pub fn average(readings: [Reading]) -> Reading {
+fn average_reading(readings: [Reading]) -> Reading {
   require readings.size > 0
   claim result.step == readings[0].step
 

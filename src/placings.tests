@@ -25,27 +25,39 @@ test "each value is the mean, but tau and the samples are the worst placing's" {
   readings = [(2.0, 1.0, 50), (2.0, 9.0, 40), (6.0, 2.0, 30), (2.0, 3.0, 60)].map(
     ((value, tau, samples)) => scaled(Estimate { value, error: own_error }, tau, samples)
   )
-  expect average(readings) == scaled(Estimate { value: 3.0, error }, 9.0, 30)
+  expect average_reading(readings) == scaled(Estimate { value: 3.0, error }, 9.0, 30)
 }
 
 test "the Binder cumulant is missing if any placing lacks it" {
   var readings = List.filled(3, made_up_reading(4, heating().steps[0], 2.25, 100))
   readings[each(0..3)].binder = none
-  expect average(readings).binder is none
+  expect average_reading(readings).binder is none
 }
 
 test "one placing's runs are left as they are" (seed: Int) {
   runs = Experiment { ..heating(), vacancies: 0.2, seed }.run()
-  expect averages(runs, 1) == runs
+  expect averages(runs) == runs.map(run => Average {
+    grid: run.grid,
+    method: run.method,
+    readings: run.readings,
+    runs: [run],
+  })
 }
 
-test "each size and method is averaged over its own placings, and shows the first" (seed: i32) {
+test "each size and method is averaged over its own placings, in any order of the runs" (
+  seed: i32,
+) {
   first = Experiment { ..heating(), vacancies: 0.2, seed }
   alone = [0, 1000, 2000].map(offset => Experiment { ..first, seed: Int(seed) + offset }.run())
-  averaged = averages(Experiment { ..first, placings: 3 }.run(), 3)
+  averaged = averages(Experiment { ..first, placings: 3 }.run())
   expect averaged.size == 4
-  for at, run in averaged {
-    readings = [0, 1].map(step => average(alone.map(runs => runs[at].readings[step])))
-    expect run == Run { ..alone[0][at], readings }
+  for at, average in averaged {
+    runs = alone.map(own => own[at])
+    readings = [0, 1].map(step => average_reading(runs.map(run => run.readings[step])))
+    expect average == Average { grid: runs[0].grid, method: runs[0].method, readings, runs }
+    expect runs.all(run => run.arrow_count == average.arrow_count())
   }
+
+  // Here the runs come placing by placing, so no two of a size and method are together.
+  expect averages(alone.flat_map(own => own)) == averaged
 }

@@ -2,11 +2,11 @@
 import unicode
 import ./crossings { Comparison, Crossing, Finding }
 import ./decimals { Decimals, decimals_for }
-import ./experiment { Experiment, Method, Run, seed_stride }
+import ./experiment { Experiment, Method, seed_stride }
 import ./hysteresis { Branch }
 import ./peak
 import ./picture { Site }
-import ./placings
+import ./placings { Average }
 import ./range { Range }
 import ./reading { Reading }
 import ./schedule { Number, show }
@@ -14,26 +14,26 @@ import ./statistics { Estimate }
 import ./transition { NoTransition }
 import ./wolff
 
-pub fn text(experiment: Experiment, runs: [Run], with_pictures: Bool) -> Text {
-  averages = placings.averages(runs, experiment.placings)
+pub fn text(experiment: Experiment, averages: [Average], with_pictures: Bool) -> Text {
   decimals = decimals_for(experiment.couplings)
   var sections: List<Text> = [preamble(experiment)]
-  for run in averages {
-    sections.push(readings_table(run, experiment.min_samples, decimals))
+  for average in averages {
+    sections.push(readings_table(average, experiment.min_samples, decimals))
   }
 
   sections.push(legend(experiment))
 
   if with_pictures {
-    sections.extend(averages.map(run => picture_section(run, experiment.placings)))
+    sections.extend(averages.map(average => picture_section(average, experiment.placings)))
   }
 
-  for run in averages {
-    if memory_table(run, decimals) is some(table) { sections.push(table) }
+  for average in averages {
+    if memory_table(average, decimals) is some(table) { sections.push(table) }
   }
 
-  for of_size in runs.chunks_by(run => run.grid.size) {
-    if of_size.chunks(experiment.placings).list() is [single, cluster] {
+  for cluster in averages {
+    if cluster.method is :wolff
+        and placings.find(averages, cluster.grid, :metropolis) is some(single) {
       sections.push(methods_table(single, cluster, experiment.min_samples))
     }
   }
@@ -41,7 +41,9 @@ pub fn text(experiment: Experiment, runs: [Run], with_pictures: Bool) -> Text {
   // A transition can only be found between two temperatures with no field.
   temperatures = experiment.steps.filter(step => step.field == 0).map(step => step.temperature)
   if Set.of(temperatures).size >= 2 {
-    for method in experiment.methods { sections.push(transition_section(experiment, runs, method)) }
+    for method in experiment.methods {
+      sections.push(transition_section(experiment, averages, method))
+    }
   }
 
   sections.join("\n")
@@ -79,13 +81,13 @@ fn preamble(experiment: Experiment) -> Text {
   said
 }
 
-fn readings_table(run: Run, min_samples: Int, decimals: Decimals) -> Text {
+fn readings_table(average: Average, min_samples: Int, decimals: Decimals) -> Text {
   header = [
     "T", "h", "m", "|m|", "energy", "heat cap.", "suscept.", "Binder", "domains", "largest", "tau",
     "samples",
   ]
-  "Size {run.grid.size}, {run.arrow_count.with_noun("arrow", "arrows")}, {run.method.title}\n"
-    + columns(header, run.readings.map(reading => reading_row(reading, min_samples, decimals)))
+  "Size {average.grid.size}, {average.arrow_count().with_noun("arrow", "arrows")}, {average.method.title}\n"
+    + columns(header, average.readings.map(reading => reading_row(reading, min_samples, decimals)))
 }
 
 fn reading_row(reading: Reading, min_samples: Int, decimals: Decimals) -> List<Text> {
@@ -125,16 +127,16 @@ fn legend(experiment: Experiment) -> Text {
   said
 }
 
-fn picture_section(run: Run, placing_count: Int) -> Text {
-  part = if run.grid.shape is :cubic { ", first layer" } else { "" }
+fn picture_section(average: Average, placing_count: Int) -> Text {
+  part = if average.grid.shape is :cubic { ", first layer" } else { "" }
   placing = if placing_count > 1 { ", first placing" } else { "" }
-  "Last state, size {run.grid.size}{part}, {run.method.title}{placing}: {Site.up.glyph} up, {Site.down.glyph} down\n"
-    + picture.draw(run.grid, run.last_sites)
+  "Last state, size {average.grid.size}{part}, {average.method.title}{placing}: {Site.up.glyph} up, {Site.down.glyph} down\n"
+    + picture.draw(average.grid, average.runs[0].last_sites)
 }
 
 // Returns none if the schedule has no field sweep.
-fn memory_table(run: Run, decimals: Decimals) -> Text? {
-  branches = hysteresis.branches(run.readings.map(reading => hysteresis.LoopPoint {
+fn memory_table(average: Average, decimals: Decimals) -> Text? {
+  branches = hysteresis.branches(average.readings.map(reading => hysteresis.LoopPoint {
     step: reading.step,
     magnetization: reading.magnetization.value,
   }))
@@ -142,7 +144,7 @@ fn memory_table(run: Run, decimals: Decimals) -> Text? {
   if branches.is_empty() { return none }
 
   header = ["T", "from h", "to h", "remanence", "coercive field", "loop area"]
-  "Memory of past fields, size {run.grid.size}\n"
+  "Memory of past fields, size {average.grid.size}\n"
     + columns(header, branches.map(branch => branch_row(branch, decimals)))
     + (if branches.any(branch => branch.skips_zero) { skipped_zero } else { "" })
 }
@@ -161,30 +163,20 @@ fn branch_row(branch: Branch, decimals: Decimals) -> List<Text> {
   ]
 }
 
-// Takes one size's runs, with each method's placings.
-fn methods_table(single: [Run], cluster: [Run], min_samples: Int) -> Text {
+fn methods_table(single: Average, cluster: Average, min_samples: Int) -> Text {
   header = [
     "T", "Metropolis |m|", "Wolff |m|", "errors apart", "Metropolis samples", "Wolff samples",
     "gain",
   ]
-  rows = List.filled_by(
-    single[0].readings.size,
-    at => methods_row(
-      placings.readings_at(single, at),
-      placings.readings_at(cluster, at),
-      min_samples,
-    ),
-  )
-
-  "Single flips against cluster flips, size {single[0].grid.size}\n" + columns(header, rows)
+  rows = List.filled_by(single.readings.size, at => methods_row(single, cluster, at, min_samples))
+  "Single flips against cluster flips, size {single.grid.size}\n" + columns(header, rows)
 }
 
-fn methods_row(singles: [Reading], clusters: [Reading], min_samples: Int) -> List<Text> {
-  (single, cluster) = (placings.average(singles), placings.average(clusters))
+fn methods_row(singles: Average, clusters: Average, at: Int, min_samples: Int) -> List<Text> {
+  (single, cluster) = (singles.readings[at], clusters.readings[at])
 
   // Both methods have the same placings, so their scatter can't explain a gap. Only noise can.
-  gap = statistics.average(singles.map(reading => reading.absolute_magnetization))
-    .minus(statistics.average(clusters.map(reading => reading.absolute_magnetization)))
+  gap = singles.order_without_scatter(at).minus(clusters.order_without_scatter(at))
   [
     show(single.step.temperature),
     with_error(single.absolute_magnetization, 3),
@@ -196,15 +188,18 @@ fn methods_row(singles: [Reading], clusters: [Reading], min_samples: Int) -> Lis
   ]
 }
 
-fn transition_section(experiment: Experiment, runs: [Run], method: Method) -> Text {
+fn transition_section(experiment: Experiment, averages: [Average], method: Method) -> Text {
   title = "Transition, {method.title}\n"
-  finding = transition.find(experiment, runs, method) catch reason {
+  finding = transition.find(
+    experiment,
+    averages.flat_map(average => average.runs),
+    method,
+  ) catch reason {
     return title + "No estimate: {explanation(reason)}.\n"
   }
 
   if experiment.grids.size == 1 {
-    averages = placings.averages(runs, experiment.placings)
-    average = averages.first_where(run => run.method == method) else panic("each method was run")
+    average = placings.find(averages, experiment.grids[0], method) else panic("each method was run")
     return title + rough_transition(experiment, average, finding.left_out)
   }
 
@@ -225,10 +220,10 @@ fn left_out_line(experiment: Experiment, left_out: [Number]) -> Text {
 }
 
 // One size has no crossing, so the peak of its susceptibility stands in for one.
-fn rough_transition(experiment: Experiment, run: Run, left_out: [Number]) -> Text {
-  subject = "Size {run.grid.size}: the susceptibility"
+fn rough_transition(experiment: Experiment, average: Average, left_out: [Number]) -> Text {
+  subject = "Size {average.grid.size}: the susceptibility"
   listed = left_out_line(experiment, left_out)
-  found = peak.locate(run.readings, Set.of(left_out))
+  found = peak.locate(average.readings, Set.of(left_out))
     else return "{subject} has no clear peak\n" + listed + no_estimate(experiment)
 
   range = ends(found.range)

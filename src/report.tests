@@ -1,6 +1,8 @@
 import ./crossings { Verdict }
+import ./experiment { Run }
 import ./fixtures { heating, made_up_reading, made_up_row, made_up_run, square }
 import ./geometry { Grid }
+import ./placings { averages }
 import ./schedule { Step }
 
 test fixed {
@@ -82,7 +84,8 @@ test "each method gets its own estimate, and its own list of what was left out" 
     runs.push(made_up_run(size, :wolff, steps.map(step => made_up_reading(size, step, 2.3, 50))))
   }
 
-  report = text(Experiment { ..heating(), steps, min_samples: 50 }, runs, with_pictures: false)
+  report =
+    text(Experiment { ..heating(), steps, min_samples: 50 }, averages(runs), with_pictures: false)
   expect report.ends_with("""
     Transition, Metropolis
     Sizes 4 and 6: the Binder cumulants cross somewhere between T = 2 and 2.6
@@ -188,17 +191,26 @@ test "a crossing, or Tc, is given a value just if its method left out nothing in
     expected.push(expected_section(method, left_out, has_vacancies))
   }
 
-  expect Method.all.map(method => transition_section(experiment, runs, method)) == expected
+  expect Method.all.map(method => transition_section(experiment, averages(runs), method))
+    == expected
 }
 
 test "a reading is marked just if it has fewer samples than the threshold that was chosen" {
   readings = [49, 50].map(samples => made_up_reading(4, heating().steps[0], 2.25, samples))
   runs = Method.all.map(method => made_up_run(4, method, readings))
-  report = text(Experiment { ..heating(), min_samples: 50 }, runs, with_pictures: false)
+  report = text(Experiment { ..heating(), min_samples: 50 }, averages(runs), with_pictures: false)
 
   // Each is in its method's table, and in the table that compares the two.
   expect (report.count("*49"), report.count("*50")) == (4, 0)
   expect report.contains("* marks fewer than 50 samples")
+}
+
+// Takes each placing's reading at one step, for each method.
+fn compared(singles: [Reading], clusters: [Reading]) -> Text {
+  runs = singles.map(reading => made_up_run(4, :metropolis, [reading]))
+    + clusters.map(reading => made_up_run(4, :wolff, [reading]))
+  [single, cluster] = averages(runs) else panic("expected an average for each method")
+  methods_row(single, cluster, 0, min_samples: 100).join(" ")
 }
 
 test "the methods are compared by their joint error and their correlation times" {
@@ -217,8 +229,7 @@ test "the methods are compared by their joint error and their correlation times"
     independent_samples: 200,
   }
 
-  expect methods_row([single], [cluster], 100).join(" ")
-    == "2 0.600±0.040 0.700±0.030 2.0 *25 200 8.0x"
+  expect compared([single], [cluster]) == "2 0.600±0.040 0.700±0.030 2.0 *25 200 8.0x"
 }
 
 test "over several placings, the methods' errors cover the scatter, but their gap's doesn't" {
@@ -235,8 +246,7 @@ test "over several placings, the methods' errors cover the scatter, but their ga
     absolute_magnetization: Estimate { value, error: 0.05 },
   })
 
-  expect methods_row(singles, clusters, 100).join(" ")
-    == "2 0.600±0.200 0.700±0.100 2.0 *25 100 12.0x"
+  expect compared(singles, clusters) == "2 0.600±0.200 0.700±0.100 2.0 *25 100 12.0x"
 }
 
 test "the preamble, the legend and a picture's title say when there are several placings" {
@@ -250,9 +260,10 @@ test "the preamble, the legend and a picture's title say when there are several 
     == legend(one)
       + "± also covers the scatter between placings. tau and samples are the worst placing's.\n"
 
-  first = picture_section(one.run()[0], 1)
+  first = picture_section(averages(one.run())[0], 1)
   expect first.starts_with("Last state, size 2, first layer, Wolff: ")
-  expect text(two, two.run(), with_pictures: true).count(first.replace(":", ", first placing:"))
+  expect text(two, averages(two.run()), with_pictures: true)
+      .count(first.replace(":", ", first placing:"))
     == 1
 }
 
@@ -266,7 +277,8 @@ test "the memory table comes from the averaged m" {
   )
 
   // It falls from 0.75 to -0.25, though the second placing never turns.
-  report = text(Experiment { ..heating(), steps, placings: 2 }, runs, with_pictures: false)
+  report =
+    text(Experiment { ..heating(), steps, placings: 2 }, averages(runs), with_pictures: false)
   expect report.lines().last()?.words().list().join(" ") == "1 1 -1 0.250 -0.500 -"
 }
 
@@ -275,7 +287,7 @@ test "sizes that don't cross give no estimate" {
   runs = [4, 6].map(
     size => made_up_run(size, :wolff, steps.map(step => made_up_reading(size, step, 3.0, 100)))
   )
-  expect transition_section(heating(), runs, :wolff) == """
+  expect transition_section(heating(), averages(runs), :wolff) == """
     Transition, Wolff
     Sizes 4 and 6: the Binder cumulants don't clearly cross
     No estimate. If there's a transition, try more sweeps or other temperatures.
@@ -301,13 +313,14 @@ test "curves that cross back lose their crossing, and only the largest pair's lo
     placings: count,
   }
 
-  expect transition_section(experiment, runs_ordered_again(8, count), :wolff).lines()[2..] == [
-    "Sizes 6 and 8: the Binder cumulants cross between T = 2.4 and 2.6, but cross back by T = 2.8",
-    "Left out, with fewer than 100 independent samples: T = 1.8",
-    "No estimate. Noise or a stuck domain can do that. Try cooling, or more sweeps.",
-  ]
+  expect transition_section(experiment, averages(runs_ordered_again(8, count)), :wolff).lines()[2..]
+    == [
+      "Sizes 6 and 8: the Binder cumulants cross between T = 2.4 and 2.6, but cross back by T = 2.8",
+      "Left out, with fewer than 100 independent samples: T = 1.8",
+      "No estimate. Noise or a stuck domain can do that. Try cooling, or more sweeps.",
+    ]
 
-  lines = transition_section(experiment, runs_ordered_again(6, count), :wolff).lines()
+  lines = transition_section(experiment, averages(runs_ordered_again(6, count)), :wolff).lines()
   expect lines[1]
     == "Sizes 4 and 6: the Binder cumulants cross between T = 2 and 2.2, but cross back by T = 2.8"
   expect lines[4].starts_with("Estimate: Tc = ")
@@ -347,7 +360,7 @@ test "a rough estimate warns of the vacancies unless there are five placings or 
   )
 
   runs = List.filled(count, peaked_run(:wolff, [1.0, 2.0, 1.0]))
-  expect transition_section(one_size(count), runs, :wolff)
+  expect transition_section(one_size(count), averages(runs), :wolff)
     == "Transition, Wolff\n"
       + "Size 4: the susceptibility peaks at T = 2, between T = 1 and 3\n"
       + "Rough estimate: Tc is near 2, from one size.\n"
@@ -358,7 +371,7 @@ test "a rough estimate warns of the vacancies unless there are five placings or 
 test "with no peak there's no estimate, and no warning about the vacancies" {
   (count, more) = each((1, "more sweeps"), (2, "more placings, more sweeps"))
   runs = List.filled(count, peaked_run(:wolff, [1.0, 2.0, 3.0]))
-  expect transition_section(one_size(count), runs, :wolff) == """
+  expect transition_section(one_size(count), averages(runs), :wolff) == """
     Transition, Wolff
     Size 4: the susceptibility has no clear peak
     No estimate. If there's a transition, try {more} or other temperatures.
@@ -375,21 +388,23 @@ test "each method's peak is that of its averaged rows, even if no placing peaks 
   ]
 
   // The placings' scatter keeps the peak's neighbors from being clearly lower.
-  expect transition_section(one_size(2), runs, :metropolis).contains("T = 3, between T = 1 and 5")
-  expect transition_section(one_size(2), runs, :wolff).contains("T = 4, between T = 2 and 6")
+  expect transition_section(one_size(2), averages(runs), :metropolis)
+    .contains("T = 3, between T = 1 and 5")
+  expect transition_section(one_size(2), averages(runs), :wolff)
+    .contains("T = 4, between T = 2 and 6")
 }
 
 test "one placing's short row next to the peak leaves only a range, and for that method alone" {
   var runs = Method.all.flat_map(method => List.filled(5, peaked_run(method, [1.0, 2.0, 3.0, 1.0])))
   runs[each(0..5)].readings[2].independent_samples = 99
-  expect transition_section(one_size(5), runs, :metropolis)
+  expect transition_section(one_size(5), averages(runs), :metropolis)
     == "Transition, Metropolis\n"
       + "Size 4: the susceptibility peaks somewhere between T = 1 and 4\n"
       + "Left out, with fewer than 100 independent samples: T = 3\n"
       + "Rough range: Tc is between 1 and 4, from one size.\n"
       + "Temperatures in that range were left out, so there's no closer estimate. Try more sweeps.\n"
       + shift_warning
-  expect transition_section(one_size(5), runs, :wolff).contains("Tc is near 3,")
+  expect transition_section(one_size(5), averages(runs), :wolff).contains("Tc is near 3,")
 }
 
 // One step of a made-up schedule. There are few values, so that ties and second visits are common.
@@ -447,7 +462,7 @@ fn expected_peak_line(visits: [Visit]) -> Text {
 
 test "any schedule's peak is the one that a student would find by hand" (visits: [Visit; 10]) {
   run = made_up_run(4, :wolff, visits.map(visit => visit.row()))
-  section = transition_section(one_size(1), [run], :wolff)
+  section = transition_section(one_size(1), averages([run]), :wolff)
   expect section.lines()[1] == expected_peak_line(visits)
   expect section.contains("Tc is near") == section.contains("peaks at")
   expect section.contains("Left out")
@@ -491,7 +506,7 @@ fn report_in_unit(readings: [List<Reading>], power: Power) -> Text {
     methods: [:metropolis],
   }
 
-  text(experiment, runs, with_pictures: false)
+  text(experiment, averages(runs), with_pictures: false)
 }
 
 fn number_in(word: Str?) -> F64 { word?.to_float() else panic("expected a number") }
