@@ -6,7 +6,7 @@ import ./statistics { Estimate }
 
 // One size's reading at one visit to a temperature, with no field. The seed says which placing of
 // the vacancies it's from.
-pub data BinderPoint { size: Int, seed: Int, temperature: Number, binder: Estimate?, samples: Int }
+pub data BinderPoint { size: Int, seed: Int, temperature: Number, binder: Estimate? }
 
 // The larger size is clearly more ordered where the range begins, and clearly less so where it
 // ends.
@@ -18,48 +18,33 @@ pub data Reversal { range: Range, back_by: Number }
 
 pub type Verdict = unclear | cross(Crossing) | cross_back(Reversal)
 pub data Comparison { smaller: Int, larger: Int, verdict: Verdict }
-pub data Finding { left_out: List<Number>, comparisons: List<Comparison> }
-
-// Whether any size had too few samples, in any placing, on any visit to this temperature.
-pub spec fn is_undersampled(points: [BinderPoint], temperature: Number, min_samples: Int) -> Bool {
-  any point in points {
-    point.temperature == temperature and point.samples < min_samples
-  }
-}
 
 // Compares each size with the next. `sizes` has to rise.
-pub fn locate(sizes: [Int], points: [BinderPoint], min_samples: Int, placings: Int) -> Finding {
-  claim every temperature: Number {
-    result.left_out.has(temperature) == is_undersampled(points, temperature, min_samples)
-  }
-
-  // A crossing has a value just if no temperature inside its range had too few samples.
-  claim every comparison in result.comparisons {
+pub fn locate(
+  sizes: [Int],
+  points: [BinderPoint],
+  left_out: Set<Number>,
+  placings: Int,
+) -> List<Comparison> {
+  // A crossing has a value just if no temperature inside its range was left out.
+  claim every comparison in result {
     if comparison.verdict is :cross(crossing) {
-      (crossing.temperature is none) == any point in points {
-        point.samples < min_samples
-          and crossing.range.below < point.temperature < crossing.range.above
-      }
+      (crossing.temperature is none)
+        == any gap in left_out { crossing.range.below < gap < crossing.range.above }
     }
   }
 
   // Apart from a missing value, each comparison is just what it would be if those temperatures had
   // never been measured.
-  spec unaffected = compare(
-    sizes,
-    points.filter(point => not is_undersampled(points, point.temperature, min_samples)),
-    placings,
-  )
-  claim result.comparisons.size == unaffected.size
-  claim every at, comparison in result.comparisons {
+  spec unaffected =
+    compare(sizes, points.filter(point => not left_out.has(point.temperature)), placings)
+  claim result.size == unaffected.size
+  claim every at, comparison in result {
     identical(comparison, unaffected[at]) or lacks_only_value(comparison, unaffected[at])
   }
 
-  left_out = undersampled(points, min_samples)
   kept = points.filter(point => not left_out.has(point.temperature))
-  comparisons =
-    compare(sizes, kept, placings).map(comparison => withhold_value(comparison, left_out))
-  Finding { left_out: left_out.keys(), comparisons }
+  compare(sizes, kept, placings).map(comparison => withhold_value(comparison, left_out))
 }
 
 spec fn lacks_only_value(comparison: Comparison, whole: Comparison) -> Bool {
@@ -74,22 +59,9 @@ fn withhold_value(comparison: Comparison, left_out: Set<Number>) -> Comparison {
   Comparison { ..comparison, verdict: :cross(crossing.withhold_across(left_out)) }
 }
 
-fn undersampled(points: [BinderPoint], min_samples: Int) -> Set<Number> {
-  claim every temperature: Number {
-    result.has(temperature) == is_undersampled(points, temperature, min_samples)
-  }
-
-  var temperatures = Set<Number>()
-  for point in points {
-    if point.samples < min_samples { temperatures.add(point.temperature) }
-  }
-
-  temperatures
-}
-
 // Small lattices shift a crossing, and can show one that larger ones don't. So only the two largest
 // sizes give the estimate.
-pub fn Finding.best(self) -> Verdict { @comparisons.last()?.verdict else :unclear }
+pub fn best(comparisons: [Comparison]) -> Verdict { comparisons.last()?.verdict else :unclear }
 
 fn compare(sizes: [Int], points: [BinderPoint], placings: Int) -> List<Comparison> {
   claim every comparison in result {

@@ -6,7 +6,6 @@ fn ideal(size: Int, temperature: Number) -> BinderPoint {
     seed: 1,
     temperature,
     binder: Estimate { value: 2.0 / 3.0 - gap, error: gap / 100.0 },
-    samples: 100,
   }
 }
 
@@ -14,21 +13,25 @@ fn curves(sizes: [Int], temperatures: [Number]) -> List<BinderPoint> {
   sizes.flat_map(size => temperatures.map(temperature => ideal(size, temperature)))
 }
 
-fn crossing_of(finding: Finding) -> Crossing {
-  :cross(crossing) = finding.best() else panic("no crossing")
+fn crossing_of(verdict: Verdict) -> Crossing {
+  :cross(crossing) = verdict else panic("no crossing")
   crossing
+}
+
+// The verdict on sizes 8 and 16, with one placing.
+fn verdict_on(points: [BinderPoint], left_out: [Number] = []) -> Verdict {
+  best(locate([8, 16], points, Set.of(left_out), placings: 1))
 }
 
 fn estimate_of(crossing: Crossing?) -> Estimate { crossing?.temperature else panic("no value") }
 
 test "the curves' crossing is found, in any order and with repeated visits" {
   points = curves([8, 16, 32], [2.6, 2, 2.4, 2.2, 2.4])
-  finding = locate([8, 16, 32], points, 100, placings: 1)
-  expect finding.left_out.is_empty()
-  expect finding.comparisons.map(pair => (pair.smaller, pair.larger)) == [(8, 16), (16, 32)]
-  expect finding.best() == finding.comparisons[1].verdict
+  comparisons = locate([8, 16, 32], points, left_out: Set(), placings: 1)
+  expect comparisons.map(pair => (pair.smaller, pair.larger)) == [(8, 16), (16, 32)]
+  expect best(comparisons) == comparisons[1].verdict
 
-  crossing = crossing_of(finding)
+  crossing = crossing_of(best(comparisons))
   expect estimate_of(crossing).value.is_near(2.25, 1e-9)
   expect crossing.range == Range { below: 2.2, above: 2.4 }
 
@@ -37,45 +40,44 @@ test "the curves' crossing is found, in any order and with repeated visits" {
     .is_near((0.75 * 0.01 * F64(2).sqrt()).hypot(0.25 * 0.01) / 2.0, 1e-9)
 }
 
-test "whatever an undersampled temperature measured, it has no effect" (value: i8, at: u8) {
+test "whatever a left-out temperature measured, it has no effect" (value: i8, at: u8) {
   temperature = Number.units(2_000_000 + 2500 * Int(at))
   if temperature == 2 or temperature == 2.5 { return }
 
   sound = curves([8, 16], [2, 2.5])
   binder = Estimate { value: F64(value) / 200.0, error: 1e-6 }
-  wild = BinderPoint { size: 16, seed: 1, temperature, binder, samples: 99 }
+  wild = BinderPoint { size: 16, seed: 1, temperature, binder }
 
-  // The other size and the other visit have enough samples, and are left out with it.
   others: List<BinderPoint> = [
     BinderPoint { ..ideal(8, temperature), binder },
     ideal(16, temperature),
     wild,
   ]
-  finding = locate([8, 16], sound + others, 100, placings: 1)
-  expect finding.left_out == [temperature]
+  comparisons = locate([8, 16], sound + others, Set.of([temperature]), placings: 1)
 
   // Its being left out withholds the value, if it's inside the range.
-  estimate = estimate_of(crossing_of(locate([8, 16], sound, 100, placings: 1)))
+  estimate = estimate_of(crossing_of(verdict_on(sound)))
   crossing = Crossing {
     temperature: if temperature < 2.5 { none } else { estimate },
     range: Range { below: 2, above: 2.5 },
   }
 
-  expect finding.comparisons == [Comparison { smaller: 8, larger: 16, verdict: :cross(crossing) }]
+  expect comparisons == [Comparison { smaller: 8, larger: 16, verdict: :cross(crossing) }]
 }
 
 test "there's no estimate without two sizes and both sides of the transition" {
-  expect locate([8, 16], [], 100, placings: 1).best() is :unclear
-  expect locate([8], curves([8], [2, 2.5]), 100, placings: 1).best() is :unclear
-  expect locate([8, 16], curves([8, 16], [2.3, 2.5]), 100, placings: 1).best() is :unclear
-  expect locate([8, 16], curves([8, 16], [2, 2.2]), 100, placings: 1).best() is :unclear
-  expect locate([8, 16], curves([8, 16], [2, 2.5]), 101, placings: 1).best() is :unclear
+  expect verdict_on([]) is :unclear
+  expect best(locate([8], curves([8], [2, 2.5]), left_out: Set(), placings: 1)) is :unclear
+  expect verdict_on(curves([8, 16], [2.3, 2.5])) is :unclear
+  expect verdict_on(curves([8, 16], [2, 2.2])) is :unclear
+  expect verdict_on(curves([8, 16], [2, 2.5]), left_out: [2, 2.5]) is :unclear
 }
 
 test "a crossing of small sizes isn't the estimate if the largest don't cross" {
-  finding = locate([8, 16, 32], curves([8, 16], [2, 2.5]) + curves([32], [2.5]), 100, placings: 1)
-  expect finding.comparisons[0].verdict is :cross(_)
-  expect finding.best() is :unclear
+  points = curves([8, 16], [2, 2.5]) + curves([32], [2.5])
+  comparisons = locate([8, 16, 32], points, left_out: Set(), placings: 1)
+  expect comparisons[0].verdict is :cross(_)
+  expect best(comparisons) is :unclear
 }
 
 // Leads at the temperatures 1, 2, 3 and so on, each with an error of 1.
@@ -179,10 +181,10 @@ table Order    | errors_ahead: F64 {
   clearly_less | -3.1
 }
 
-// Takes the order at the temperatures 1, 2, 3 and so on, and whether each has too few samples.
-fn ordered_as(orders: [(Order, Bool)]) -> List<BinderPoint> {
-  var points = List<BinderPoint>()
-  for at, (order, is_short) in orders {
+// Takes the order at the temperatures 1, 2, 3 and so on, and whether each is left out.
+fn verdict_for(orders: [(Order, Bool)], is_cooling: Bool = false) -> Verdict {
+  var points = List<BinderPoint>(), left_out = List<Number>()
+  for at, (order, is_left_out) in orders {
     // The two sizes' errors, of 3% and 4% in 2/3 - U, make a joint one of 5%.
     gap = 0.1 * (-0.05 * order.errors_ahead).exp()
     small = BinderPoint {
@@ -191,19 +193,18 @@ fn ordered_as(orders: [(Order, Bool)]) -> List<BinderPoint> {
     }
 
     binder = Estimate { value: 2.0 / 3.0 - gap, error: 0.04 * gap }
-    points.extend([
-      small,
-      BinderPoint { ..small, size: 16, binder, samples: if is_short { 99 } else { 100 } },
-    ])
+    points.extend([small, BinderPoint { ..small, size: 16, binder }])
+    if is_left_out { left_out.push(small.temperature) }
   }
 
-  points
+  if is_cooling { points.reverse() }
+  verdict_on(points, left_out)
 }
 
 test "the larger size is never clearly more ordered at a kept temperature above a crossing" (
   orders: [(Order, Bool); 10],
 ) {
-  if locate([8, 16], ordered_as(orders), 100, placings: 1).best() is :cross(crossing) {
+  if verdict_for(orders) is :cross(crossing) {
     for at, order in orders {
       if order == (:clearly_more, false) { expect Number(at + 1) <= crossing.range.below }
     }
@@ -223,9 +224,7 @@ test "curves cross back at the lowest kept temperature that's clearly ordered ag
     (:clearly_less, false),
   ]
 
-  expect locate([8, 16], ordered_as(crossed + doubtful), 100, placings: 1).best()
-    == :cross(crossing_of(locate([8, 16], ordered_as(crossed), 100, placings: 1)))
-  expect locate([8, 16], ordered_as(crossed + doubtful + ordered).reversed(), 100, placings: 1)
-      .best()
+  expect verdict_for(crossed + doubtful) == :cross(crossing_of(verdict_for(crossed)))
+  expect verdict_for(crossed + doubtful + ordered, is_cooling: true)
     == :cross_back(Reversal { range: Range { below: 1, above: 3 }, back_by: 6 })
 }

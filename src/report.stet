@@ -1,10 +1,10 @@
 // The results as text for a person to read.
 import unicode
-import ./crossings { Comparison, Crossing, Finding }
+import ./crossings { Comparison, Crossing, Verdict }
 import ./decimals { Decimals, decimals_for }
 import ./experiment { Experiment, Method, seed_stride }
 import ./hysteresis { Branch }
-import ./peak
+import ./peak { Peak }
 import ./picture { Site }
 import ./placings { Average }
 import ./range { Range }
@@ -38,9 +38,7 @@ pub fn text(experiment: Experiment, averages: [Average], with_pictures: Bool) ->
     }
   }
 
-  // A transition can only be found between two temperatures with no field.
-  temperatures = experiment.steps.filter(step => step.field == 0).map(step => step.temperature)
-  if Set.of(temperatures).size >= 2 {
+  if transition.is_looked_for(experiment) {
     for method in experiment.methods {
       sections.push(transition_section(experiment, averages, method))
     }
@@ -190,50 +188,42 @@ fn methods_row(singles: Average, clusters: Average, at: Int, min_samples: Int) -
 
 fn transition_section(experiment: Experiment, averages: [Average], method: Method) -> Text {
   title = "Transition, {method.title}\n"
-  finding = transition.find(
-    experiment,
-    averages.flat_map(average => average.runs),
-    method,
-  ) catch reason {
+  finding = transition.find(experiment, averages, method) catch reason {
     return title + "No estimate: {explanation(reason)}.\n"
   }
 
-  if experiment.grids.size == 1 {
-    average = placings.find(averages, experiment.grids[0], method) else panic("each method was run")
-    return title + rough_transition(experiment, average, finding.left_out)
+  (seen, concluded) = match finding.evidence {
+    :crossings(comparisons) => (
+      comparisons.map(comparison => crossing_line(experiment, comparison)).join(""),
+      crossing_conclusion(experiment, crossings.best(comparisons)),
+    )
+    :peak(found) => (peak_line(experiment.grids[0].size, found), peak_conclusion(experiment, found))
   }
 
-  lines = finding.comparisons.map(comparison => crossing_line(experiment, comparison))
-  title
-    + lines.join("\n")
-    + "\n"
-    + left_out_line(experiment, finding.left_out)
-    + conclusion(experiment, finding)
+  title + seen + left_out_line(experiment, finding.left_out) + concluded
 }
 
 // Returns nothing if no temperature was left out.
-fn left_out_line(experiment: Experiment, left_out: [Number]) -> Text {
+fn left_out_line(experiment: Experiment, left_out: Set<Number>) -> Text {
   if left_out.is_empty() { return "" }
 
-  listed = left_out.sorted().map(temperature => show(temperature)).join(", ")
+  listed = left_out.keys().sorted().map(temperature => show(temperature)).join(", ")
   "Left out, with fewer than {experiment.min_samples} independent samples: T = {listed}\n"
 }
 
-// One size has no crossing, so the peak of its susceptibility stands in for one.
-fn rough_transition(experiment: Experiment, average: Average, left_out: [Number]) -> Text {
-  subject = "Size {average.grid.size}: the susceptibility"
-  listed = left_out_line(experiment, left_out)
-  found = peak.locate(average.readings, Set.of(left_out))
-    else return "{subject} has no clear peak\n" + listed + no_estimate(experiment)
+fn peak_line(size: Int, found: Peak?) -> Text {
+  subject = "Size {size}: the susceptibility"
+  Peak { temperature, range } = found else return "{subject} has no clear peak\n"
+  place = temperature.map(value => "at T = {show(value)},") else "somewhere"
+  "{subject} peaks {place} between T = {ends(range)}\n"
+}
 
-  range = ends(found.range)
-  var said = ""
-  if found.temperature is some(temperature) {
-    said += "{subject} peaks at T = {show(temperature)}, between T = {range}\n" + listed
-    said += "Rough estimate: Tc is near {show(temperature)}, from one size.\n"
+fn peak_conclusion(experiment: Experiment, found: Peak?) -> Text {
+  Peak { temperature, range } = found else return no_estimate(experiment)
+  var said = if temperature is some(value) {
+    "Rough estimate: Tc is near {show(value)}, from one size.\n"
   } else {
-    said += "{subject} peaks somewhere between T = {range}\n" + listed
-    said += "Rough range: Tc is between {range}, from one size.\n" + no_closer_estimate
+    "Rough range: Tc is between {ends(range)}, from one size.\n" + no_closer_estimate
   }
 
   said += "A small lattice shifts the peak."
@@ -246,8 +236,8 @@ table explanation(reason: NoTransition) -> Str {
   :falls_apart       => "a large magnet of this kind is only lines or islands, which never order"
 }
 
-fn conclusion(experiment: Experiment, finding: Finding) -> Text {
-  crossing = match finding.best() {
+fn crossing_conclusion(experiment: Experiment, verdict: Verdict) -> Text {
+  crossing = match verdict {
     :unclear => return no_estimate(experiment)
     :cross_back(_) =>
       return "No estimate. Noise or a stuck domain can do that. Try cooling, or more sweeps.\n"
@@ -292,15 +282,15 @@ fn vacancy_warning(experiment: Experiment, effect: Str) -> Text {
 fn crossing_line(experiment: Experiment, comparison: Comparison) -> Text {
   subject = "Sizes {comparison.smaller} and {comparison.larger}: the Binder cumulants"
   match comparison.verdict {
-    :unclear => "{subject} don't clearly cross"
+    :unclear => "{subject} don't clearly cross\n"
     :cross(crossing) => {
       place = crossing.temperature.map(estimate => "at {crossing_value(experiment, estimate)},")
         else "somewhere"
-      "{subject} cross {place} between T = {ends(crossing.range)}"
+      "{subject} cross {place} between T = {ends(crossing.range)}\n"
     }
     :cross_back(reversal) => {
       range = ends(reversal.range)
-      "{subject} cross between T = {range}, but cross back by T = {show(reversal.back_by)}"
+      "{subject} cross between T = {range}, but cross back by T = {show(reversal.back_by)}\n"
     }
   }
 }

@@ -1,4 +1,3 @@
-import ./crossings { Verdict }
 import ./experiment { Run }
 import ./fixtures { heating, made_up_reading, made_up_row, made_up_run, square }
 import ./geometry { Grid }
@@ -27,16 +26,12 @@ test "an estimate says when it's less sure than its error" {
     range: Range { below: 2.1, above: 2.6 },
   }
 
-  sure = Finding {
-    left_out: [2, 3],
-    comparisons: [Comparison { smaller: 8, larger: 16, verdict: :cross(crossing) }],
-  }
-
+  sure = Verdict.cross(crossing)
   diluted = Experiment { ..heating(), vacancies: 0.1 }
-  expect conclusion(heating(), sure).starts_with("Estimate: Tc = 2.400±0.030")
-  expect not conclusion(heating(), sure).contains("Careful")
-  expect conclusion(diluted, sure).starts_with(conclusion(heating(), sure))
-  expect conclusion(diluted, sure).contains("Careful: where the vacancies fell")
+  expect crossing_conclusion(heating(), sure).starts_with("Estimate: Tc = 2.400±0.030")
+  expect not crossing_conclusion(heating(), sure).contains("Careful")
+  expect crossing_conclusion(diluted, sure).starts_with(crossing_conclusion(heating(), sure))
+  expect crossing_conclusion(diluted, sure).contains("Careful: where the vacancies fell")
 }
 
 test "with several placings, only an estimate or a range from fewer than five has a warning" {
@@ -49,23 +44,19 @@ test "with several placings, only an estimate or a range from fewer than five ha
   }
 
   withheld = Crossing { temperature: none, range: Range { below: 2.1, above: 2.6 } }
-  expect conclusion(experiment, finding_with(:cross(withheld)))
+  expect crossing_conclusion(experiment, :cross(withheld))
     == "Range: Tc is between 2.1 and 2.6, from the two largest sizes.\n"
       + "Temperatures in that range were left out, so there's no closer estimate. Try more sweeps.\n"
       + warning
 
   valued = Crossing { ..withheld, temperature: Estimate { value: 2.4, error: 0.03 } }
-  expect conclusion(experiment, finding_with(:cross(valued)))
+  expect crossing_conclusion(experiment, :cross(valued))
     == "Estimate: Tc = 2.400±0.030, from the two largest sizes.\n"
       + "The error covers noise and where the vacancies fell, but not the bias from small sizes or wide strides.\n"
       + warning
 
-  expect conclusion(experiment, finding_with(:unclear))
+  expect crossing_conclusion(experiment, :unclear)
     == "No estimate. If there's a transition, try more placings, more sweeps or other temperatures.\n"
-}
-
-fn finding_with(verdict: Verdict) -> Finding {
-  Finding { left_out: [], comparisons: [Comparison { smaller: 8, larger: 16, verdict }] }
 }
 
 test "each method gets its own estimate, and its own list of what was left out" {

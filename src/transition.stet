@@ -1,16 +1,28 @@
-// Decides what an experiment's runs say about the temperature at which order disappears.
-part proofs/transition
-
-import ./crossings { BinderPoint, Finding }
+// Decides what one method's readings say about the temperature at which order disappears. A field
+// smooths the transition away, so the steps that have one are passed over.
+import ./crossings { BinderPoint, Comparison }
 import ./experiment { Experiment, Method, Run }
 import ./geometry
+import ./peak { Peak }
+import ./placings { Average }
 import ./schedule { Number }
 
-// Why a crossing of the sizes' curves wouldn't be a transition.
+// One size has no crossing, so the peak of its susceptibility stands in for one.
+pub type Evidence = crossings(List<Comparison>) | peak(Peak?)
+
+// `left_out` has the temperatures with too few samples.
+pub data Finding { left_out: Set<Number>, evidence: Evidence }
+
+// Why a crossing or a peak wouldn't be a transition.
 pub type NoTransition = negative_coupling | falls_apart
 
-// A field smooths the transition away, so the steps that have one are passed over.
-pub fn find(experiment: Experiment, runs: [Run], method: Method) -> Finding {
+// A transition can only be found between two temperatures with no field.
+pub fn is_looked_for(experiment: Experiment) -> Bool {
+  temperatures = experiment.steps.filter(step => step.field == 0).map(step => step.temperature)
+  Set.of(temperatures).size >= 2
+}
+
+pub fn find(experiment: Experiment, averages: [Average], method: Method) -> Finding {
   claim fails == (experiment.couplings.any(coupling => coupling < 0) or falls_apart(experiment))
 
   // A chain is never given a transition, and a whole lattice of any other shape is never denied
@@ -31,40 +43,36 @@ pub fn find(experiment: Experiment, runs: [Run], method: Method) -> Finding {
   claim if succeeds {
     every temperature: Number {
       result.left_out.has(temperature)
-        == falls_short(runs, method, temperature, experiment.min_samples)
+        == falls_short(averages, method, temperature, experiment.min_samples)
     }
   }
 
-  // The claims of `points` and `locate` say which readings the crossings then come from.
-  claim if succeeds {
-    identical(
-      result,
-      crossings.locate(
-        experiment.grids.map(grid => grid.size),
-        points(runs, method),
-        experiment.min_samples,
-        experiment.placings,
-      ),
-    )
+  // The claims of `points` and `crossings.locate` say which readings the crossings then come from.
+  claim if succeeds and experiment.grids.size > 1 {
+    result.evidence is :crossings(comparisons)
+      and identical(
+        comparisons,
+        crossings.locate(
+          experiment.grids.map(grid => grid.size),
+          points(averages, method),
+          result.left_out,
+          experiment.placings,
+        ),
+      )
   }
 
   if experiment.couplings.any(coupling => coupling < 0) { fail NoTransition.negative_coupling }
   if falls_apart(experiment) { fail NoTransition.falls_apart }
 
-  gathered = points(runs, method)
-  prove every temperature: Number {
-    crossings.is_undersampled(gathered, temperature, experiment.min_samples)
-      == falls_short(runs, method, temperature, experiment.min_samples)
-  } by {
-    points_fall_short(runs, method, temperature, experiment.min_samples)
+  left_out = undersampled(averages, method, experiment.min_samples)
+  if experiment.grids is [only] {
+    average = placings.find(averages, only, method) else panic("each method was run")
+    return Finding { left_out, evidence: :peak(peak.locate(average.readings, left_out)) }
   }
 
-  crossings.locate(
-    experiment.grids.map(grid => grid.size),
-    gathered,
-    experiment.min_samples,
-    experiment.placings,
-  )
+  sizes = experiment.grids.map(grid => grid.size)
+  comparisons = crossings.locate(sizes, points(averages, method), left_out, experiment.placings)
+  Finding { left_out, evidence: :crossings(comparisons) }
 }
 
 // Islands and lines have no order at any temperature. Their curves can still cross, because each
@@ -77,14 +85,20 @@ fn falls_apart(experiment: Experiment) -> Bool {
 
 // Whether this method had too few samples at this temperature, at any size, placing or visit with
 // no field.
-pub spec fn falls_short(
-  runs: [Run],
+spec fn falls_short(
+  averages: [Average],
   method: Method,
   temperature: Number,
   min_samples: Int,
 ) -> Bool {
+  any average in averages {
+    average.method == method and any_falls_short(average.runs, temperature, min_samples)
+  }
+}
+
+spec fn any_falls_short(runs: [Run], temperature: Number, min_samples: Int) -> Bool {
   any run in runs {
-    run.method == method and any reading in run.readings {
+    any reading in run.readings {
       reading.step.temperature == temperature
         and reading.step.field == 0
         and reading.independent_samples < min_samples
@@ -92,36 +106,71 @@ pub spec fn falls_short(
   }
 }
 
-fn points(runs: [Run], method: Method) -> List<BinderPoint> {
+fn undersampled(averages: [Average], method: Method, min_samples: Int) -> Set<Number> {
+  claim every temperature: Number {
+    result.has(temperature) == falls_short(averages, method, temperature, min_samples)
+  }
+
+  var temperatures = Set<Number>()
+  for average in averages {
+    if average.method == method {
+      temperatures.add_all(undersampled_in(average.runs, min_samples))
+    }
+  }
+
+  temperatures
+}
+
+fn undersampled_in(runs: [Run], min_samples: Int) -> Set<Number> {
+  claim every temperature: Number {
+    result.has(temperature) == any_falls_short(runs, temperature, min_samples)
+  }
+
+  var temperatures = Set<Number>()
+  for run in runs {
+    for reading in run.readings {
+      if reading.step.field == 0 and reading.independent_samples < min_samples {
+        temperatures.add(reading.step.temperature)
+      }
+    }
+  }
+
+  temperatures
+}
+
+fn points(averages: [Average], method: Method) -> List<BinderPoint> {
   // Each of this method's readings with no field is there once, and nothing else is.
-  claim identical(result, runs.flat_map(run => expected_points(run, method)))
+  claim identical(result, averages.flat_map(average => expected_points(average, method)))
 
   var found = List<BinderPoint>()
-  for at, run in runs {
-    invariant identical(found, runs[..at].flat_map(run => expected_points(run, method)))
+  for at, average in averages {
+    invariant identical(found, averages[..at].flat_map(average => expected_points(average, method)))
 
-    for reading in run.readings {
-      if run.method != method or reading.step.field != 0 { continue }
-      found.push(BinderPoint {
-        size: run.grid.size,
-        seed: run.seed,
-        temperature: reading.step.temperature,
-        binder: reading.binder,
-        samples: reading.independent_samples,
-      })
+    if average.method != method { continue }
+    for run in average.runs {
+      for reading in run.readings {
+        if reading.step.field != 0 { continue }
+        found.push(BinderPoint {
+          size: run.grid.size,
+          seed: run.seed,
+          temperature: reading.step.temperature,
+          binder: reading.binder,
+        })
+      }
     }
   }
 
   found
 }
 
-spec fn expected_points(run: Run, method: Method) -> [BinderPoint] {
-  if run.method != method { return [] }
-  run.readings.filter(reading => reading.step.field == 0).map(reading => BinderPoint {
-    size: run.grid.size,
-    seed: run.seed,
-    temperature: reading.step.temperature,
-    binder: reading.binder,
-    samples: reading.independent_samples,
-  })
+spec fn expected_points(average: Average, method: Method) -> [BinderPoint] {
+  if average.method != method { return [] }
+  average.runs.flat_map(
+    run => run.readings.filter(reading => reading.step.field == 0).map(reading => BinderPoint {
+      size: run.grid.size,
+      seed: run.seed,
+      temperature: reading.step.temperature,
+      binder: reading.binder,
+    })
+  )
 }

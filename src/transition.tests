@@ -1,10 +1,12 @@
 import graph
 import random
 import ./conditions { Couplings }
-import ./crossings { Comparison, Crossing }
+import ./crossings { Crossing, Verdict }
+import ./experiment { Run }
 import ./fixtures { heating, made_up_reading, made_up_run }
 import ./geometry { Grid, Shape, Share }
 import ./magnet { Magnet }
+import ./placings { averages }
 import ./range { Range }
 import ./schedule { Step }
 
@@ -19,53 +21,79 @@ fn sound_runs(method: Method) -> List<Run> {
   )
 }
 
-// A run whose one reading would move the crossing if it counted.
-fn stray_run(size: Int, method: Method, step: Step, samples: Int) -> Run {
-  made_up_run(size, method, [made_up_reading(size, step, 2.1, samples)])
+// Gives this size's runs another reading, which would move the crossing if it counted.
+fn with_stray(runs: [Run], size: Int, step: Step, samples: Int) -> List<Run> {
+  stray = made_up_reading(size, step, 2.1, samples)
+  runs.map(run => if run.grid.size == size {
+    Run { ..run, readings: run.readings + [stray] }
+  } else {
+    run
+  })
 }
 
-fn finding_of(runs: [Run], method: Method) -> Finding { find(heating(), runs, method) }
+fn finding_of(runs: [Run], method: Method) -> Finding { find(heating(), averages(runs), method) }
+
+fn Finding.verdict(self) -> Verdict {
+  :crossings(comparisons) = @evidence else panic("expected crossings")
+  crossings.best(comparisons)
+}
+
+// What sound runs give if T = 2.2 is left out of them.
+fn only_a_range() -> Finding {
+  crossing = Crossing { temperature: none, range: Range { below: 2, above: 2.5 } }
+  Finding {
+    left_out: Set.of([Number(2.2)]),
+    evidence: :crossings([Comparison { smaller: 4, larger: 6, verdict: :cross(crossing) }]),
+  }
+}
 
 test "a method's readings with no field give its estimate" {
   method = each(Method.all)
   finding = finding_of(sound_runs(method), method)
   expect finding.left_out.is_empty()
-  expect finding.best() is :cross(crossing)
+  expect finding.verdict() is :cross(crossing)
     and crossing.temperature is some(estimate)
     and estimate.value.is_near(2.25, 1e-9)
 
-  stray = stray_run(6, method, Step { temperature: 2, field: 0 }, 100)
-  expect finding_of(sound_runs(method) + [stray], method).best() != finding.best()
+  moved = with_stray(sound_runs(method), 6, Step { temperature: 2, field: 0 }, 100)
+  expect finding_of(moved, method).verdict() != finding.verdict()
 }
 
 test "the other method's readings neither move an estimate nor leave a temperature out" {
   (method, other) = each((Method.metropolis, Method.wolff), (Method.wolff, Method.metropolis))
-  stray = stray_run(6, other, Step { temperature: 2, field: 0 }, each(1, 100))
-  expect finding_of(sound_runs(method) + [stray], method) == finding_of(sound_runs(method), method)
+  others = with_stray(sound_runs(other), 6, Step { temperature: 2, field: 0 }, each(1, 100))
+  expect finding_of(sound_runs(method) + others, method) == finding_of(sound_runs(method), method)
 }
 
 test "nor do readings in a field of either sign" {
   field = each(Number(-1), Number(-0.000001), Number(0.000001), Number(1))
-  stray = stray_run(6, :metropolis, Step { temperature: 2, field }, each(1, 100))
   sound = sound_runs(:metropolis)
-  expect finding_of(sound + [stray], :metropolis) == finding_of(sound, :metropolis)
+  runs = with_stray(sound, 6, Step { temperature: 2, field }, each(1, 100))
+  expect finding_of(runs, :metropolis) == finding_of(sound, :metropolis)
 }
 
-test "a temperature that's one sample short at one size is listed, and leaves only a range" {
+test "a temperature that's one sample short at one size or visit is listed, and leaves only a range" {
   step = Step { temperature: 2.2, field: 0 }
-  (small, large) = each((99, 100), (100, 99))
-  sound = sound_runs(:wolff)
-  runs = sound + [stray_run(4, :wolff, step, small), stray_run(6, :wolff, step, large)]
-  crossing = Crossing { temperature: none, range: Range { below: 2, above: 2.5 } }
-  expect finding_of(runs, :wolff) == Finding {
-    left_out: [2.2],
-    comparisons: [Comparison { smaller: 4, larger: 6, verdict: :cross(crossing) }],
-  }
 
-  // With a lower threshold it counts.
-  lenient = find(Experiment { ..heating(), min_samples: 99 }, runs, :wolff)
+  // Each visit is a size and its samples.
+  visits: List<(Int, Int)> = each(
+    [(4, 99), (6, 100)],
+    [(4, 100), (6, 99)],
+    [(4, 100), (6, 100), (6, 99)],
+    [(4, 100), (6, 99), (6, 100)],
+  )
+
+  var runs = sound_runs(:wolff)
+  for (size, samples) in visits { runs = with_stray(runs, size, step, samples) }
+  expect finding_of(runs, :wolff) == only_a_range()
+
+  // With a lower threshold it counts, and with a higher one nothing does.
+  lenient = find(Experiment { ..heating(), min_samples: 99 }, averages(runs), :wolff)
   expect lenient.left_out.is_empty()
-  expect lenient.best() is :cross(closer) and closer.range.above == 2.2
+  expect lenient.verdict() is :cross(closer) and closer.range.above == 2.2
+
+  strict = find(Experiment { ..heating(), min_samples: 101 }, averages(runs), :wolff)
+  expect strict.left_out == Set.of([Number(2), 2.2, 2.5]) and strict.verdict() is :unclear
 }
 
 test "a temperature that's short in one placing is left out for all, whatever they measured" {
@@ -79,11 +107,7 @@ test "a temperature that's short in one placing is left out for all, whatever th
     }
   }
 
-  crossing = Crossing { temperature: none, range: Range { below: 2, above: 2.5 } }
-  expect find(Experiment { ..heating(), placings: 3 }, runs, :wolff) == Finding {
-    left_out: [2.2],
-    comparisons: [Comparison { smaller: 4, larger: 6, verdict: :cross(crossing) }],
-  }
+  expect find(Experiment { ..heating(), placings: 3 }, averages(runs), :wolff) == only_a_range()
 }
 
 // Whether the bonds that have a coupling join the average arrow to a sheet's worth of others.
@@ -115,9 +139,9 @@ test "curves that cross give an estimate just if a large magnet of that kind hol
     couplings = [Number(axes & 1), Number(axes & 2), Number(axes & 4)]
     coupled = Experiment { ..diluted, couplings }
     if holds_together(magnet, large.size, couplings) {
-      expect find(coupled, sound_runs(:wolff), :wolff).best() is :cross(_)
+      expect find(coupled, averages(sound_runs(:wolff)), :wolff).verdict() is :cross(_)
     } else {
-      expect find(coupled, sound_runs(:wolff), :wolff) fails :falls_apart
+      expect find(coupled, averages(sound_runs(:wolff)), :wolff) fails :falls_apart
     }
   }
 }
@@ -136,9 +160,9 @@ test "a transition is looked for just below each percolation limit, and not at i
 
   grids = heating().grids.map(grid => Grid { ..grid, shape })
   at_limit = Experiment { ..heating(), grids, couplings, vacancies: limit }
-  expect find(at_limit, sound_runs(:wolff), :wolff) fails :falls_apart
+  expect find(at_limit, averages(sound_runs(:wolff)), :wolff) fails :falls_apart
 
   just_below = Experiment { ..at_limit, vacancies: limit - Share.units(1) }
-  expect find(just_below, sound_runs(:wolff), :wolff).best() is :cross(crossing)
+  expect find(just_below, averages(sound_runs(:wolff)), :wolff).verdict() is :cross(crossing)
     and crossing.temperature is not none
 }
