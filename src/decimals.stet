@@ -1,7 +1,9 @@
-// How many decimals to print, for the numbers whose size depends on the unit of energy.
+// How a measured number is printed, and to how many decimals.
 import ./conditions { Couplings }
 import ./schedule { Number }
+import ./statistics { Estimate }
 
+// The decimals of the numbers whose size depends on the unit of energy.
 pub data Decimals {
   energy: Int,
   susceptibility: Int,
@@ -31,4 +33,28 @@ fn power_of_ten(couplings: Couplings) -> Int {
   // digits is exact, whereas a float's logarithm could round 999999999999.999999 up to 10^12.
   digit_count = "{strongest}".size
   digit_count - 1 - Number.places
+}
+
+pub fn with_error(estimate: Estimate, decimals: Int) -> Text {
+  "{fixed(estimate.value, decimals)}±{fixed(estimate.error, decimals)}"
+}
+
+// An error of 0.000 would pass for an exact answer, so this takes as many decimals as it needs.
+pub fn with_visible_error(estimate: Estimate, at_least: Int) -> Text {
+  var decimals = at_least
+  while estimate.error > 0.0 and fixed(estimate.error, decimals) == fixed(0.0, decimals) {
+    decimals += 1
+  }
+
+  with_error(estimate, decimals)
+}
+
+pub fn fixed_or_dash(number: F64?, decimals: Int) -> Text {
+  number.map(known => fixed(known, decimals)) else "-"
+}
+
+// A number that rounds to zero has no minus sign.
+pub fn fixed(number: F64, decimals: Int) -> Text {
+  digits = number.abs().to_fixed(decimals)
+  if number < 0.0 and digits != F64(0).to_fixed(decimals) { "-{digits}" } else { digits }
 }

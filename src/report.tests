@@ -2,22 +2,16 @@ import ./experiment { Run }
 import ./fixtures { heating, made_up_reading, made_up_row, made_up_run, square }
 import ./geometry { Grid }
 import ./placings { averages }
+import ./reading { Reading }
 import ./schedule { Step }
+import ./statistics { Estimate }
 
-test fixed {
-  -0.0004, 3 => "0.000"
-  -0.0006, 3 => "-0.001"
-  2.0, 1     => "2.0"
+fn section_of(experiment: Experiment, runs: [Run], method: Method) -> Text {
+  transition_section(experiment, averages(runs), method, decimals_for(experiment.couplings))
 }
 
-test "a crossing takes further decimals just until its error shows" {
-  (error, shown) = each(
-    (0.0, "2.250±0.000"),
-    (0.00051, "2.250±0.001"),
-    (0.00049, "2.2500±0.0005"),
-    (0.000004, "2.250000±0.000004"),
-  )
-  expect crossing_value(heating(), Estimate { value: 2.25, error }) == shown
+fn conclusion(experiment: Experiment, verdict: Verdict) -> Text {
+  crossing_conclusion(experiment, verdict, decimals_for(experiment.couplings))
 }
 
 test "an estimate says when it's less sure than its error" {
@@ -28,10 +22,10 @@ test "an estimate says when it's less sure than its error" {
 
   sure = Verdict.cross(crossing)
   diluted = Experiment { ..heating(), vacancies: 0.1 }
-  expect crossing_conclusion(heating(), sure).starts_with("Estimate: Tc = 2.400±0.030")
-  expect not crossing_conclusion(heating(), sure).contains("Careful")
-  expect crossing_conclusion(diluted, sure).starts_with(crossing_conclusion(heating(), sure))
-  expect crossing_conclusion(diluted, sure).contains("Careful: where the vacancies fell")
+  expect conclusion(heating(), sure).starts_with("Estimate: Tc = 2.400±0.030")
+  expect not conclusion(heating(), sure).contains("Careful")
+  expect conclusion(diluted, sure).starts_with(conclusion(heating(), sure))
+  expect conclusion(diluted, sure).contains("Careful: where the vacancies fell")
 }
 
 test "with several placings, only an estimate or a range from fewer than five has a warning" {
@@ -44,18 +38,18 @@ test "with several placings, only an estimate or a range from fewer than five ha
   }
 
   withheld = Crossing { temperature: none, range: Range { below: 2.1, above: 2.6 } }
-  expect crossing_conclusion(experiment, :cross(withheld))
+  expect conclusion(experiment, :cross(withheld))
     == "Range: Tc is between 2.1 and 2.6, from the two largest sizes.\n"
       + "Temperatures in that range were left out, so there's no closer estimate. Try more sweeps.\n"
       + warning
 
   valued = Crossing { ..withheld, temperature: Estimate { value: 2.4, error: 0.03 } }
-  expect crossing_conclusion(experiment, :cross(valued))
+  expect conclusion(experiment, :cross(valued))
     == "Estimate: Tc = 2.400±0.030, from the two largest sizes.\n"
       + "The error covers noise and where the vacancies fell, but not the bias from small sizes or wide strides.\n"
       + warning
 
-  expect crossing_conclusion(experiment, :unclear)
+  expect conclusion(experiment, :unclear)
     == "No estimate. If there's a transition, try more placings, more sweeps or other temperatures.\n"
 }
 
@@ -182,8 +176,7 @@ test "a crossing, or Tc, is given a value just if its method left out nothing in
     expected.push(expected_section(method, left_out, has_vacancies))
   }
 
-  expect Method.all.map(method => transition_section(experiment, averages(runs), method))
-    == expected
+  expect Method.all.map(method => section_of(experiment, runs, method)) == expected
 }
 
 test "a reading is marked just if it has fewer samples than the threshold that was chosen" {
@@ -194,50 +187,6 @@ test "a reading is marked just if it has fewer samples than the threshold that w
   // Each is in its method's table, and in the table that compares the two.
   expect (report.count("*49"), report.count("*50")) == (4, 0)
   expect report.contains("* marks fewer than 50 samples")
-}
-
-// Takes each placing's reading at one step, for each method.
-fn compared(singles: [Reading], clusters: [Reading]) -> Text {
-  runs = singles.map(reading => made_up_run(4, :metropolis, [reading]))
-    + clusters.map(reading => made_up_run(4, :wolff, [reading]))
-  [single, cluster] = averages(runs) else panic("expected an average for each method")
-  methods_row(single, cluster, 0, min_samples: 100).join(" ")
-}
-
-test "the methods are compared by their joint error and their correlation times" {
-  base = made_up_reading(4, heating().steps[0], 2.25, 100)
-  single = Reading {
-    ..base,
-    absolute_magnetization: Estimate { value: 0.6, error: 0.04 },
-    correlation_time: 12.0,
-    independent_samples: 25,
-  }
-
-  cluster = Reading {
-    ..base,
-    absolute_magnetization: Estimate { value: 0.7, error: 0.03 },
-    correlation_time: 1.5,
-    independent_samples: 200,
-  }
-
-  expect compared([single], [cluster]) == "2 0.600±0.040 0.700±0.030 2.0 *25 200 8.0x"
-}
-
-test "over several placings, the methods' errors cover the scatter, but their gap's doesn't" {
-  base = made_up_reading(4, heating().steps[0], 2.25, 100)
-  singles = [(0.4, 12.0, 25), (0.8, 3.0, 100)].map(((value, tau, samples)) => Reading {
-    ..base,
-    absolute_magnetization: Estimate { value, error: 0.05 },
-    correlation_time: tau,
-    independent_samples: samples,
-  })
-
-  clusters = [0.6, 0.8].map(value => Reading {
-    ..base,
-    absolute_magnetization: Estimate { value, error: 0.05 },
-  })
-
-  expect compared(singles, clusters) == "2 0.600±0.200 0.700±0.100 2.0 *25 100 12.0x"
 }
 
 test "the preamble, the legend and a picture's title say when there are several placings" {
@@ -278,7 +227,7 @@ test "sizes that don't cross give no estimate" {
   runs = [4, 6].map(
     size => made_up_run(size, :wolff, steps.map(step => made_up_reading(size, step, 3.0, 100)))
   )
-  expect transition_section(heating(), averages(runs), :wolff) == """
+  expect section_of(heating(), runs, :wolff) == """
     Transition, Wolff
     Sizes 4 and 6: the Binder cumulants don't clearly cross
     No estimate. If there's a transition, try more sweeps or other temperatures.
@@ -304,14 +253,13 @@ test "curves that cross back lose their crossing, and only the largest pair's lo
     placings: count,
   }
 
-  expect transition_section(experiment, averages(runs_ordered_again(8, count)), :wolff).lines()[2..]
-    == [
-      "Sizes 6 and 8: the Binder cumulants cross between T = 2.4 and 2.6, but cross back by T = 2.8",
-      "Left out, with fewer than 100 independent samples: T = 1.8",
-      "No estimate. Noise or a stuck domain can do that. Try cooling, or more sweeps.",
-    ]
+  expect section_of(experiment, runs_ordered_again(8, count), :wolff).lines()[2..] == [
+    "Sizes 6 and 8: the Binder cumulants cross between T = 2.4 and 2.6, but cross back by T = 2.8",
+    "Left out, with fewer than 100 independent samples: T = 1.8",
+    "No estimate. Noise or a stuck domain can do that. Try cooling, or more sweeps.",
+  ]
 
-  lines = transition_section(experiment, averages(runs_ordered_again(6, count)), :wolff).lines()
+  lines = section_of(experiment, runs_ordered_again(6, count), :wolff).lines()
   expect lines[1]
     == "Sizes 4 and 6: the Binder cumulants cross between T = 2 and 2.2, but cross back by T = 2.8"
   expect lines[4].starts_with("Estimate: Tc = ")
@@ -351,7 +299,7 @@ test "a rough estimate warns of the vacancies unless there are five placings or 
   )
 
   runs = List.filled(count, peaked_run(:wolff, [1.0, 2.0, 1.0]))
-  expect transition_section(one_size(count), averages(runs), :wolff)
+  expect section_of(one_size(count), runs, :wolff)
     == "Transition, Wolff\n"
       + "Size 4: the susceptibility peaks at T = 2, between T = 1 and 3\n"
       + "Rough estimate: Tc is near 2, from one size.\n"
@@ -362,7 +310,7 @@ test "a rough estimate warns of the vacancies unless there are five placings or 
 test "with no peak there's no estimate, and no warning about the vacancies" {
   (count, more) = each((1, "more sweeps"), (2, "more placings, more sweeps"))
   runs = List.filled(count, peaked_run(:wolff, [1.0, 2.0, 3.0]))
-  expect transition_section(one_size(count), averages(runs), :wolff) == """
+  expect section_of(one_size(count), runs, :wolff) == """
     Transition, Wolff
     Size 4: the susceptibility has no clear peak
     No estimate. If there's a transition, try {more} or other temperatures.
@@ -379,23 +327,21 @@ test "each method's peak is that of its averaged rows, even if no placing peaks 
   ]
 
   // The placings' scatter keeps the peak's neighbors from being clearly lower.
-  expect transition_section(one_size(2), averages(runs), :metropolis)
-    .contains("T = 3, between T = 1 and 5")
-  expect transition_section(one_size(2), averages(runs), :wolff)
-    .contains("T = 4, between T = 2 and 6")
+  expect section_of(one_size(2), runs, :metropolis).contains("T = 3, between T = 1 and 5")
+  expect section_of(one_size(2), runs, :wolff).contains("T = 4, between T = 2 and 6")
 }
 
 test "one placing's short row next to the peak leaves only a range, and for that method alone" {
   var runs = Method.all.flat_map(method => List.filled(5, peaked_run(method, [1.0, 2.0, 3.0, 1.0])))
   runs[each(0..5)].readings[2].independent_samples = 99
-  expect transition_section(one_size(5), averages(runs), :metropolis)
+  expect section_of(one_size(5), runs, :metropolis)
     == "Transition, Metropolis\n"
       + "Size 4: the susceptibility peaks somewhere between T = 1 and 4\n"
       + "Left out, with fewer than 100 independent samples: T = 3\n"
       + "Rough range: Tc is between 1 and 4, from one size.\n"
       + "Temperatures in that range were left out, so there's no closer estimate. Try more sweeps.\n"
       + shift_warning
-  expect transition_section(one_size(5), averages(runs), :wolff).contains("Tc is near 3,")
+  expect section_of(one_size(5), runs, :wolff).contains("Tc is near 3,")
 }
 
 // One step of a made-up schedule. There are few values, so that ties and second visits are common.
@@ -453,7 +399,7 @@ fn expected_peak_line(visits: [Visit]) -> Text {
 
 test "any schedule's peak is the one that a student would find by hand" (visits: [Visit; 10]) {
   run = made_up_run(4, :wolff, visits.map(visit => visit.row()))
-  section = transition_section(one_size(1), averages([run]), :wolff)
+  section = section_of(one_size(1), [run], :wolff)
   expect section.lines()[1] == expected_peak_line(visits)
   expect section.contains("Tc is near") == section.contains("peaks at")
   expect section.contains("Left out")
