@@ -1,11 +1,14 @@
 // Small magnets and experiments, and made-up runs, for the other modules' tests.
 import random
+import ./decimals { decimals_for }
 import ./experiment { Experiment, Method, Run }
 import ./geometry { Edges, Grid, Shape, Share }
 import ./magnet { Magnet }
+import ./placings { averages }
 import ./reading { Reading }
 import ./schedule { Number, Step }
 import ./statistics { Estimate }
+import ./transition_text
 
 // Where a small magnet's arrows are, in a form that tests can generate.
 pub data Layout {
@@ -75,4 +78,9 @@ pub fn made_up_row(
 
 pub fn made_up_run(size: Int, method: Method, readings: [Reading]) -> Run {
   Run { grid: square(size), method, seed: 1, arrow_count: size * size, readings, last_sites: [] }
+}
+
+// What the report says of the transition, for one method.
+pub fn section_of(experiment: Experiment, runs: [Run], method: Method) -> Text {
+  transition_text.section(experiment, averages(runs), method, decimals_for(experiment.couplings))
 }
