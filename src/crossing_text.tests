@@ -9,51 +9,15 @@ fn conclusion(experiment: Experiment, verdict: Verdict) -> Text {
   crossing_conclusion(experiment, verdict, decimals_for(experiment.couplings))
 }
 
-test "an estimate says when it's less sure than its error" {
-  crossing = Crossing {
-    temperature: Estimate { value: 2.4, error: 0.03 },
-    range: Range { below: 2.1, above: 2.6 },
-  }
-
-  sure = Verdict.cross(crossing)
-  diluted = Experiment { ..heating(), vacancies: 0.1 }
-  expect conclusion(heating(), sure).starts_with("Estimate: Tc = 2.400±0.030")
-  expect not conclusion(heating(), sure).contains("Careful")
-  expect conclusion(diluted, sure).starts_with(conclusion(heating(), sure))
-  expect conclusion(diluted, sure).contains("Careful: where the vacancies fell")
-}
-
-test "with several placings, only an estimate or a range from fewer than five has a warning" {
-  (count, is_few) = each((2, true), (4, true), (5, false))
-  experiment = Experiment { ..heating(), vacancies: 0.1, placings: count }
-  warning = if is_few {
-    "Careful: fewer than 5 placings give only a rough idea of their scatter. Try more.\n"
-  } else {
-    ""
-  }
-
-  withheld = Crossing { temperature: none, range: Range { below: 2.1, above: 2.6 } }
-  expect conclusion(experiment, :cross(withheld))
-    == "Range: Tc is between 2.1 and 2.6, from the two largest sizes.\n"
-      + "Temperatures in that range were left out, so there's no closer estimate. Try more sweeps.\n"
-      + warning
-
-  valued = Crossing { ..withheld, temperature: Estimate { value: 2.4, error: 0.03 } }
-  expect conclusion(experiment, :cross(valued))
-    == "Estimate: Tc = 2.400±0.030, from the two largest sizes.\n"
-      + "The error covers noise and where the vacancies fell, but not the bias from small sizes or wide strides.\n"
-      + warning
-
-  expect conclusion(experiment, :unclear)
-    == "No estimate. If there's a transition, try more placings, more sweeps or other temperatures.\n"
-}
-
 const cooling: List<Number> = [2.8, 2.6, 2.4, 2.2, 2, 1.8]
 
 // Sizes 4 and 6 cross at 2.1, and sizes 6 and 8 at 2.5. Noise only moves what will be left out.
+//
+// Two made-up curves cross where size × (T - center) is the same for both. So size 8 is centered on
+// 2.2, since 6 × (2.5 - 2.1) = 8 × (2.5 - 2.2).
 fn cooled_runs(method: Method, left_out: [Number], short_size: Int, noise: i8) -> List<Run> {
   var runs = List<Run>()
-  for (size, crossing) in [(4, 2.1), (6, 2.1), (8, 2.2)] {
+  for (size, center) in [(4, 2.1), (6, 2.1), (8, 2.2)] {
     var readings = List<Reading>()
     for temperature in cooling {
       is_left_out = left_out.has(temperature)
@@ -61,7 +25,7 @@ fn cooled_runs(method: Method, left_out: [Number], short_size: Int, noise: i8) -
         made_up_reading(
           size,
           Step { temperature, field: 0 },
-          if is_left_out { crossing + F64(noise) / 100.0 } else { crossing },
+          if is_left_out { center + F64(noise) / 100.0 } else { center },
           if is_left_out and size == short_size { 99 } else { 100 },
         )
       )
@@ -115,6 +79,54 @@ fn expected_section(method: Method, left_out: [Number], has_vacancies: Bool) -> 
   section + ending
 }
 
+// Like `cooled_runs`, but at T = 2.8 one size is as ordered as a cold magnet.
+fn runs_ordered_again(size: Int, placings: Int) -> List<Run> {
+  cooled_runs(:wolff, left_out: [1.8], short_size: 4, noise: 0).flat_map(run => {
+    var readings = copy run.readings
+    if run.grid.size == size { readings[0].binder = Estimate { value: 0.66, error: 0.0001 } }
+    List.filled_by(placings, placing => Run { ..run, seed: 1 + 1000 * placing, readings })
+  })
+}
+
+test "an estimate says when it's less sure than its error" {
+  crossing = Crossing {
+    temperature: Estimate { value: 2.4, error: 0.03 },
+    range: Range { below: 2.1, above: 2.6 },
+  }
+
+  sure = Verdict.cross(crossing)
+  diluted = Experiment { ..heating(), vacancies: 0.1 }
+  expect conclusion(heating(), sure).starts_with("Estimate: Tc = 2.400±0.030")
+  expect not conclusion(heating(), sure).contains("Careful")
+  expect conclusion(diluted, sure).starts_with(conclusion(heating(), sure))
+  expect conclusion(diluted, sure).contains("Careful: where the vacancies fell")
+}
+
+test "with several placings, only an estimate or a range from fewer than five has a warning" {
+  (count, is_few) = each((2, true), (4, true), (5, false))
+  experiment = Experiment { ..heating(), vacancies: 0.1, placings: count }
+  warning = if is_few {
+    "Careful: fewer than 5 placings give only a rough idea of their scatter. Try more.\n"
+  } else {
+    ""
+  }
+
+  withheld = Crossing { temperature: none, range: Range { below: 2.1, above: 2.6 } }
+  expect conclusion(experiment, :cross(withheld))
+    == "Range: Tc is between 2.1 and 2.6, from the two largest sizes.\n"
+      + "Temperatures in that range were left out, so there's no closer estimate. Try more sweeps.\n"
+      + warning
+
+  valued = Crossing { ..withheld, temperature: Estimate { value: 2.4, error: 0.03 } }
+  expect conclusion(experiment, :cross(valued))
+    == "Estimate: Tc = 2.400±0.030, from the two largest sizes.\n"
+      + "The error covers noise and where the vacancies fell, but not the bias from small sizes or wide strides.\n"
+      + warning
+
+  expect conclusion(experiment, :unclear)
+    == "No estimate. If there's a transition, try more placings, more sweeps or other temperatures.\n"
+}
+
 test "a crossing, or Tc, is given a value just if its method left out nothing in its range" (
   is_short: [[Bool; 6]; 2],
   short_size_at: u8,
@@ -152,15 +164,6 @@ test "sizes that don't cross give no estimate" {
     No estimate. If there's a transition, try more sweeps or other temperatures.
 
     """
-}
-
-// Like `cooled_runs`, but at T = 2.8 one size is as ordered as a cold magnet.
-fn runs_ordered_again(size: Int, placings: Int) -> List<Run> {
-  cooled_runs(:wolff, left_out: [1.8], short_size: 4, noise: 0).flat_map(run => {
-    var readings = copy run.readings
-    if run.grid.size == size { readings[0].binder = Estimate { value: 0.66, error: 0.0001 } }
-    List.filled_by(placings, placing => Run { ..run, seed: 1 + 1000 * placing, readings })
-  })
 }
 
 test "curves that cross back lose their crossing, and only the largest pair's lose the estimate" {

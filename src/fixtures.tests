@@ -1,4 +1,4 @@
-// Small magnets and experiments, and made-up runs, for the other modules' tests.
+// Small magnets and experiments, made-up runs, and other helpers that the tests share.
 import random
 import ./decimals { decimals_for }
 import ./experiment { Experiment, Method, Run }
@@ -44,9 +44,9 @@ pub fn heating() -> Experiment {
   }
 }
 
-// A reading on made-up Binder curves, which cross at the temperature `crossing` for all sizes.
-pub fn made_up_reading(size: Int, step: Step, crossing: F64, samples: Int) -> Reading {
-  gap = 0.05 * (F64(size) * (F64(step.temperature) - crossing) / 4.0).exp()
+// A reading on a made-up Binder curve. All the sizes that have the same `center` cross there.
+pub fn made_up_reading(size: Int, step: Step, center: F64, samples: Int) -> Reading {
+  gap = 0.05 * (F64(size) * (F64(step.temperature) - center) / 4.0).exp()
   zero = Estimate { value: 0.0, error: 0.0 }
   Reading {
     step,
@@ -76,6 +76,11 @@ pub fn made_up_row(
   }
 }
 
+// Takes each row's temperature and susceptibility.
+pub fn made_up_rows(visits: [(Number, F64)], error: F64 = 0.0) -> List<Reading> {
+  visits.map(((temperature, value)) => made_up_row(temperature, value, error: error))
+}
+
 pub fn made_up_run(size: Int, method: Method, readings: [Reading]) -> Run {
   Run { grid: square(size), method, seed: 1, arrow_count: size * size, readings, last_sites: [] }
 }
@@ -84,3 +89,5 @@ pub fn made_up_run(size: Int, method: Method, readings: [Reading]) -> Run {
 pub fn section_of(experiment: Experiment, runs: [Run], method: Method) -> Text {
   transition_text.section(experiment, averages(runs), method, decimals_for(experiment.couplings))
 }
+
+pub fn number_in(word: Str?) -> F64 { word?.to_float() else panic("expected a number") }

@@ -1,6 +1,7 @@
 // These tests run the real main on a simulated machine.
 import csv
 import server/scenarios { run_command }
+import ./fixtures { number_in }
 
 fn with_tool(scene: fn()) { scenarios.run(main, autostart: false, scene) }
 
@@ -18,11 +19,9 @@ fn rows(text: Str) -> List<List<Text>> {
     .map(line => line.words().map(word => "{word}"))
 }
 
-fn number(text: Str?) -> F64 { text?.to_float() else panic("expected a number") }
-
 fn rounds_to(cell: Str?, shown: Str) -> Bool {
   decimals = shown.cut('.').1?.size else 0
-  number(number(cell).to_fixed(decimals)) == number(shown)
+  number_in(number_in(cell).to_fixed(decimals)) == number_in(shown)
 }
 
 test "a cold magnet stays in its ground state" with scenarios {
@@ -151,7 +150,7 @@ test "a magnet whose energy never changes has as many samples in any units" with
     ring = "--shape chain --sizes 8 --warmup 50 --sweeps 1000"
     in_ones = rows(output("{ring} --couplings -1 T=0.1,h=2"))[0][11]
     in_tenths = rows(output("{ring} --couplings -0.1 T=0.01,h=0.2"))[0][11]
-    expect number(in_ones) > 500.0
+    expect number_in(in_ones) > 500.0
     expect in_tenths == in_ones
   })
 }
@@ -240,7 +239,7 @@ test "the CSV has the report's numbers under the right names" with scenarios {
       }
 
       expect rounds_to(reader.get("domains"), row[8])
-      expect "{(100.0 * number(reader.get("largest_domain"))).to_fixed(0)}%" == row[9]
+      expect "{(100.0 * number_in(reader.get("largest_domain"))).to_fixed(0)}%" == row[9]
       expect rounds_to(reader.get("tau"), row[10])
       expect reader.get("samples") == row[11].trim_prefix("*")
     }
@@ -312,8 +311,8 @@ test "each row of the CSV averages the rows that the placings' seeds give alone"
 
     for at, row in averaged {
       expect row.size == 21 and row[..5] == alone[0][at][..5]
-      columns = List.filled_by(16, column => alone.map(own => number(own[at][5 + column])))
-      found = row[5..].map(cell => number(cell))
+      columns = List.filled_by(16, column => alone.map(own => number_in(own[at][5 + column])))
+      found = row[5..].map(cell => number_in(cell))
 
       // Six values and their errors come first, then the domains, and then tau and the samples.
       for column in [0, 2, 4, 6, 8, 10, 12, 13] {

@@ -1,6 +1,6 @@
 // Tests that a report keeps its digits, in any unit of energy.
 import ./experiment { Experiment }
-import ./fixtures { heating, made_up_reading, made_up_row, made_up_run }
+import ./fixtures { heating, made_up_reading, made_up_row, made_up_run, number_in }
 import ./placings { averages }
 import ./reading { Reading }
 import ./report
@@ -47,8 +47,6 @@ fn report_in_unit(readings: [List<Reading>], power: Power) -> Text {
   report.text(experiment, averages(runs), with_pictures: false)
 }
 
-fn number_in(word: Str?) -> F64 { word?.to_float() else panic("expected a number") }
-
 // Where the curves cross, and how many times the cumulants' errors are halved.
 data Curves { crossing: Int where 21_000 <= it <= 24_000, halvings: Int where 0 <= it <= 30 }
 
@@ -57,9 +55,11 @@ test "in any unit, a crossing and Tc are printed to within an error that isn't z
   power: Power,
 ) {
   truth = F64(curves.crossing) / 10_000.0
-  readings = [4, 6].map(size => heating().steps.map(step => {
-    reading =
-      made_up_reading(size, Step { ..step, temperature: 2 * step.temperature - 2.2 }, truth, 100)
+
+  // These are far enough from any of the crossings for the curves to be clearly apart.
+  steps = [Number(1.8), 2.8].map(temperature => Step { temperature, field: 0 })
+  readings = [4, 6].map(size => steps.map(step => {
+    reading = made_up_reading(size, step, truth, 100)
     Reading {
       ..reading,
       binder: reading.binder.map(binder => Estimate {
