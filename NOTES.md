@@ -47,9 +47,7 @@
   measured sweep flips eight times too many arrows, the later ones are shortened to match.
 - Too few samples is fewer than 100, unless `--min-samples` gives another number. If |m| never changes,
   that's one sample.
-- Susceptibility comes from the variance of |m|. Domains are counted on every tenth sweep.
-- `gain` is how many times more independent samples Wolff got than Metropolis, from as many sweeps.
-  `errors apart` uses the noise alone, since both methods have the same placings.
+- `errors apart` uses the noise alone, since both methods have the same placings.
 - For the transition, visits to one temperature are averaged within each placing, and then the placings
   are averaged. A size has no cumulant there if one placing had none on any of its visits, or if every
   placing was frozen.
@@ -73,4 +71,3 @@
   The energy has 4 decimals, and the coercive field, the loop area, a crossing and Tc have 3. For
   negative k, each gets −k more. The susceptibility has 2, and for positive k gets k more. A crossing or
   Tc and its error then take further decimals, until an error above zero no longer prints as zero.
-- The CSV has the readings only, without the transition or the memory table.

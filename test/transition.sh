@@ -3,6 +3,15 @@
 set -eu
 . "$(dirname "$0")/helpers.sh"
 
+# This is README.md's first example.
+expect_ending Transition --method wolff --sizes 8,16,32 T=2.6..2/0.1 <<'END'
+Transition, Wolff
+Sizes 8 and 16: the Binder cumulants cross at 2.252±0.007, between T = 2.2 and 2.3
+Sizes 16 and 32: the Binder cumulants cross at 2.275±0.005, between T = 2.2 and 2.3
+Estimate: Tc = 2.275±0.005, from the two largest sizes.
+The error covers noise, but not the bias from small sizes or wide strides.
+END
+
 # The answer is 1.519, and interpolating across the four that are left out would give 1.752±0.036.
 expect_ending Transition --shape honeycomb --sizes 6,12 T=2.2..1/0.1 <<'END'
 Transition, Metropolis
